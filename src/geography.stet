@@ -1,0 +1,25 @@
+// The country that the birds fly over. It's flat, and measured in whole meters from the clubhouse
+// in Mechelen.
+import json { Json }
+
+// This is farther than any bird can fly before its time runs out.
+pub type Coordinate = Int where -2_000_000 <= it <= 2_000_000
+
+pub data Point is Json { east: Coordinate, north: Coordinate }
+
+pub const clubhouse = Point { east: 0, north: 0 }
+
+// Every loft is within this many meters of the clubhouse.
+pub const club_radius = 20_000
+
+fn Point.squared_distance_to(self, other: Point) -> Int {
+  (east, north) = (other.east - @east, other.north - @north)
+  east * east + north * north
+}
+
+pub fn Point.is_within(self, meters: Int, other: Point) -> Bool {
+  @squared_distance_to(other) <= meters * meters
+}
+
+expect clubhouse.is_within(5, Point { east: -3, north: 4 })
+expect not clubhouse.is_within(5, Point { east: 1, north: -5 })

@@ -1,0 +1,34 @@
+// Tests of the whole server. The first two find each route by themselves.
+import server/access_test { Customer }
+import server/request_search
+import server/scenarios { day, wait }
+import ./scenes { found_loft, log_in, sign_up, with_server }
+
+with scenarios
+
+// If a test can't make a route work, send that route a request here.
+fn set_up_customer(name: Str) -> Customer {
+  (owner, spare) = (sign_up(name), log_in(name))
+  expect found_loft(owner, "Loft of {name}", 3000, -4000).status() == 201
+  Customer { people: [owner], leavers: [(spare, spare.new_request("POST", "/logout", ""))] }
+}
+
+test "each route keeps members apart" {
+  set_time_limit(5m)
+  access_test.run(with_server, set_up_customer)
+}
+
+// This sends thousands of generated requests, and fails if one breaks a rule in state.stet, causes
+// a panic or gets a 500.
+test "no sequence of requests breaks a rule" (seed: request_search.Seed) {
+  request_search.run(with_server, seed, set_up_customer)
+}
+
+test "an old session needs the password to delete the account" {
+  with_server(() => {
+    ann = sign_up("ann")
+    wait(day)
+    expect ann.delete("/me").status() == 403
+    expect ann.call("DELETE", "/me", `{"password":"ann password"}`).status() == 204
+  })
+}

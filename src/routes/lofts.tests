@@ -1,0 +1,48 @@
+import tasks
+import server/scenarios { kill, start }
+import /src/scenes { found_loft, sign_up, with_server }
+
+with scenarios
+
+test "a member founds one loft, and it survives a crash" {
+  with_server(() => {
+    ann = sign_up("ann")
+    expect found_loft(ann, "De Toren", 3000, -4000).status() == 201
+
+    kill()
+    start([])
+    expect ann.get("/loft").int_at("position.north") == -4000
+    expect found_loft(ann, "Another", 0, 0).text_at("error") == "has_loft"
+  })
+}
+
+test "a loft has to be in the club's area" {
+  with_server(() => {
+    ann = sign_up("ann")
+    expect found_loft(ann, "Far", 12_000, 16_001).status() == 400
+    expect found_loft(ann, "Farther", Int.max_value(), 0).status() == 400
+    expect found_loft(ann, "Edge", 12_000, 16_000).status() == 201
+  })
+}
+
+test "when two members ask for the same name at once, one gets it" {
+  with_server(() => {
+    (people, names) = ([sign_up("ann"), sign_up("bo")], ["De Toren", "de toren "])
+    statuses = simulate(only: [], () => {
+      tasks.map_index(2, i => found_loft(people[i], names[i], 0, 0).status())
+    })
+
+    expect statuses.sorted() == [201, 409]
+  })
+}
+
+test "the club has room for 200 lofts" {
+  set_time_limit(120s)
+  with_server(() => {
+    for i in 0..200 {
+      expect found_loft(sign_up("member{i}"), "Loft {i}", i, 0).status() == 201
+    }
+
+    expect found_loft(sign_up("late"), "Late", 0, 0).text_at("error") == "club_full"
+  })
+}

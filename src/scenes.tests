@@ -1,0 +1,19 @@
+// Steps for the tests that run the real server on a simulated network, disk and clock. Each scene
+// starts on Monday 2027-03-01, just after 09:00 UTC.
+import json
+import server/scenarios { Reply, TestClient, anonymous, as_user }
+import ./main
+
+pub fn with_server(scene: fn()) { scenarios.run(main.main, scene) }
+
+pub fn sign_up(name: Str) -> TestClient { send_password("/join", name) }
+pub fn log_in(name: Str) -> TestClient { send_password("/login", name) }
+
+fn send_password(path: Str, name: Str) -> TestClient {
+  as_user(name).with_login(anonymous().post(path, "name={name}&password={name}+password", :form))
+}
+
+pub fn found_loft(member: TestClient, name: Str, east: Int, north: Int) -> Reply {
+  position = json.object().put("east", east).put("north", north)
+  member.post("/loft", json.object().put("name", name).object("position", position).finish())
+}
