@@ -17,9 +17,13 @@ fn Point.squared_distance_to(self, other: Point) -> Int {
   east * east + north * north
 }
 
+// The distance in a straight line, rounded down to a whole meter.
+pub fn Point.distance_to(self, other: Point) -> Int { @squared_distance_to(other).isqrt() }
+
 pub fn Point.is_within(self, meters: Int, other: Point) -> Bool {
   @squared_distance_to(other) <= meters * meters
 }
 
+expect clubhouse.distance_to(Point { east: -3, north: 5 }) == 5
 expect clubhouse.is_within(5, Point { east: -3, north: 4 })
 expect not clubhouse.is_within(5, Point { east: 1, north: -5 })

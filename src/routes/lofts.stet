@@ -1,4 +1,4 @@
-// Founding a loft.
+// Founding a loft, and finding the club's others.
 import error
 import json { Json }
 import server/http { Created, Reply, Request, Response, SignedIn }
@@ -10,6 +10,7 @@ import /src/state { database, max_lofts }
 pub fn add_routes(edit router: http.Router<Text>) {
   router.write("POST /loft", found)
   router.read("GET /loft", show)
+  router.read("GET /lofts", list)
 }
 
 data NewLoft is Json { name: Name, position: LoftPosition }
@@ -39,4 +40,13 @@ fn found(caller: SignedIn<Text>, request: Request, new: NewLoft) -> Response {
 
 fn show(caller: SignedIn<Text>, request: Request) -> LoftView {
   database.read(request, state => view(error.found(state.lofts.get(caller.id))))
+}
+
+data LoftList is Json { lofts: List<LoftView> }
+
+// Members see where each other's lofts are, since that's where a flock may drag their birds.
+fn list(_: SignedIn<Text>, request: Request) -> LoftList {
+  database.read(request, state => {
+    LoftList { lofts: state.lofts.all_by(it => it.name).values().map(view) }
+  })
 }

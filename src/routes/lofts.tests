@@ -1,5 +1,5 @@
 import tasks
-import server/scenarios { kill, start }
+import server/scenarios { anonymous, kill, start }
 import /src/scenes { found_loft, sign_up, with_server }
 
 with scenarios
@@ -44,5 +44,17 @@ test "the club has room for 200 lofts" {
     }
 
     expect found_loft(sign_up("late"), "Late", 0, 0).text_at("error") == "club_full"
+  })
+}
+
+test "members see every loft, in order of name" {
+  with_server(() => {
+    (ann, bo) = (sign_up("ann"), sign_up("bo"))
+    expect found_loft(ann, "Zwaluw", 0, 0).status() == 201
+    expect found_loft(bo, "De Toren", 0, 0).status() == 201
+
+    lofts = ann.get("/lofts")
+    expect lofts.int_at("lofts.size") == 2 and lofts.text_at("lofts.0.name") == "De Toren"
+    expect anonymous().get("/lofts").status() == 401
   })
 }
