@@ -27,3 +27,22 @@ pub fn Point.is_within(self, meters: Int, other: Point) -> Bool {
 expect clubhouse.distance_to(Point { east: -3, north: 5 }) == 5
 expect clubhouse.is_within(5, Point { east: -3, north: 4 })
 expect not clubhouse.is_within(5, Point { east: 1, north: -5 })
+
+// In radians, clockwise from north.
+pub fn Point.heading_to(self, other: Point) -> F64 {
+  F64(other.east - @east).atan2(F64(other.north - @north))
+}
+
+pub fn Point.moved(self, heading: F64, meters: F64) -> Point {
+  Point {
+    east: @east + whole_meters(meters * heading.sin()),
+    north: @north + whole_meters(meters * heading.cos()),
+  }
+}
+
+fn whole_meters(meters: F64) -> Int { meters.round().to_int() else panic("a step is finite") }
+
+test "moving along the heading to a point reaches it" {
+  target = Point { east: each(-3000, 3000), north: each(-4000, 4000) }
+  expect clubhouse.moved(clubhouse.heading_to(target), 5000.0) == target
+}

@@ -1,0 +1,132 @@
+// One bird in the air: what it knows, where it wants to go and how tired it is.
+import random { Rng }
+import ./breed { Build }
+import ./geography { Point }
+import ./landmark { Landmark, sight }
+import ./track { Fix, recognizes_only }
+import ./wind { Wind }
+
+const minute_ms = 60_000
+
+// How many minutes a bird keeps its bearings after it last recognized a landmark.
+const bearings_last = 12
+
+// Without bearings, a bird steers by an inner compass whose error wanders. These are in degrees.
+const usual_compass_error = 24.0
+const worst_compass_error = 50.0
+
+// How much of the compass's error is left after a minute.
+const compass_memory = 0.98
+
+// A bird is up to this much faster or slower on the day.
+const form_spread = 0.02
+
+// A spent bird has lost this much of its speed.
+const spent_slowdown = 0.25
+
+// A bird gives up once it could no longer average this many meters per minute. That depends on its
+// own distance, as one closing time for all would favor the nearer lofts.
+const slowest_clocked = 700
+
+// A bird as it's released.
+pub data Entrant { home: Point, build: Build, known: List<Landmark> }
+
+pub type Progress = flying | home | strayed
+
+// How a bird would fly the next minute by itself.
+pub data Intent { heading: F64, airspeed: F64, knows_way: Bool }
+
+pub type Flier {
+  pub readonly entrant: Entrant,
+  pub readonly track: List<Fix>,
+  pub readonly progress: Progress = :flying,
+  pub readonly effort: F64 = 0.0,  // in minutes of flying alone
+  form: F64,
+  compass_error: F64,
+}
+  claim @track.size > 0
+  claim recognizes_only(@track, @entrant.known)
+
+pub fn Flier.new(take entrant: Entrant, site: Landmark, edit rng: Rng) -> Flier {
+  claim result.entrant == old entrant
+
+  position = site.position()
+  Flier {
+    track: [Fix { ms: 0, position, recognized: recognized_at(position, entrant.known) }],
+    entrant,
+    form: 1.0 + form_spread * (2.0 * rng.float() - 1.0),
+    compass_error: usual_compass_error * rng.normal(),
+  }
+}
+
+fn recognized_at(position: Point, known: [Landmark]) -> Landmark? {
+  claim if result is some(landmark) {
+    known.has(landmark) and landmark.is_in_sight_of(position)
+  } else {
+    every landmark in known { not landmark.is_in_sight_of(position) }
+  }
+
+  known.first_where(landmark => landmark.is_in_sight_of(position))
+}
+
+fn Flier.last_fix(self) -> Fix { @track[@track.size - 1] }
+
+fn Flier.sees_home(self) -> Bool { @last_fix().position.is_within(sight, @entrant.home) }
+
+fn Flier.knows_way(self) -> Bool {
+  @sees_home() or @track.last_items(bearings_last).any(fix => fix.recognized is not none)
+}
+
+pub fn Flier.intent(self) -> Intent {
+  knows_way = @knows_way()
+  error = if knows_way {
+    0.0
+  } else {
+    @compass_error.clamp(-worst_compass_error, worst_compass_error)
+  }
+
+  tiredness = min(@effort / F64(@entrant.build.endurance), 1.0)
+  Intent {
+    heading: @last_fix().position.heading_to(@entrant.home) + error.to_radians(),
+    airspeed: F64(@entrant.build.top_speed) * @form * (1.0 - spent_slowdown * tiredness),
+    knows_way,
+  }
+}
+
+// Flies for a minute, or until the bird lands.
+pub fn Flier.advance(edit self, course: Intent, wind: Wind, edit rng: Rng) {
+  claim @entrant == old @entrant
+
+  Fix { ms, position, .. } = @last_fix()
+  step = course.airspeed + wind.push_along(course.heading)
+  meters_left = F64(position.distance_to(@entrant.home))
+  if meters_left <= step {
+    minutes = meters_left / step
+    @effort += minutes
+    @reach(
+      @entrant.home,
+      ms + ((minutes * F64(minute_ms)).ceil().to_int() else panic("it's within a minute")),
+    )
+    @progress = :home
+    return
+  }
+
+  @effort += 1.0
+  @reach(position.moved(course.heading, step), ms + minute_ms)
+  @wander(edit rng)
+  if @is_out_of_time() { @progress = :strayed }
+}
+
+fn Flier.reach(edit self, position: Point, ms: Int) {
+  @track.push(Fix { ms, position, recognized: recognized_at(position, @entrant.known) })
+}
+
+// The noise is scaled so that the error's spread stays the same however long the bird flies.
+fn Flier.wander(edit self, edit rng: Rng) {
+  noise = usual_compass_error * (1.0 - compass_memory * compass_memory).sqrt() * rng.normal()
+  @compass_error = compass_memory * @compass_error + noise
+}
+
+fn Flier.is_out_of_time(self) -> Bool {
+  @last_fix().ms * slowest_clocked >= @track[0].position.distance_to(@entrant.home) * minute_ms
+}

@@ -1,0 +1,19 @@
+// Where a bird has been.
+import ./geography { Point }
+import ./landmark { Landmark }
+
+// A track has one of these for the release, one for each minute after it, and one for the landing.
+pub data Fix {
+  ms: Int,  // since the release
+  position: Point,
+  recognized: Landmark? = none,
+}
+
+// Whether every landmark that was recognized on this track was known to the bird, and in its sight.
+pub spec fn recognizes_only(track: [Fix], known: [Landmark]) -> Bool {
+  every fix in track {
+    if fix.recognized is some(landmark) {
+      known.has(landmark) and landmark.is_in_sight_of(fix.position)
+    }
+  }
+}
