@@ -1,6 +1,7 @@
 // One bird in the air: what it knows, where it wants to go and how tired it is.
 import random { Rng }
-import ./breed { Build }
+import ./breed { Build, Temper }
+import ./flock { Flock, Intent }
 import ./geography { Point }
 import ./landmark { Landmark, sight }
 import ./track { Fix, recognizes_only }
@@ -21,7 +22,8 @@ const compass_memory = 0.98
 // A bird is up to this much faster or slower on the day.
 const form_spread = 0.02
 
-// A spent bird has lost this much of its speed.
+// A spent bird has lost this much of its speed. It loses little at first, as a steady decline would
+// favor the nearer lofts in a short race.
 const spent_slowdown = 0.25
 
 // A bird gives up once it could no longer average this many meters per minute. That depends on its
@@ -29,12 +31,9 @@ const spent_slowdown = 0.25
 const slowest_clocked = 700
 
 // A bird as it's released.
-pub data Entrant { home: Point, build: Build, known: List<Landmark> }
+pub data Entrant { home: Point, build: Build, temper: Temper, known: List<Landmark> }
 
 pub type Progress = flying | home | strayed
-
-// How a bird would fly the next minute by itself.
-pub data Intent { heading: F64, airspeed: F64, knows_way: Bool }
 
 pub type Flier {
   pub readonly entrant: Entrant,
@@ -88,37 +87,41 @@ pub fn Flier.intent(self) -> Intent {
   tiredness = min(@effort / F64(@entrant.build.endurance), 1.0)
   Intent {
     heading: @last_fix().position.heading_to(@entrant.home) + error.to_radians(),
-    airspeed: F64(@entrant.build.top_speed) * @form * (1.0 - spent_slowdown * tiredness),
+    airspeed: F64(@entrant.build.top_speed) * @form
+      * (1.0 - spent_slowdown * tiredness * tiredness),
     knows_way,
+    sees_home: @sees_home(),
+    temper: @entrant.temper,
   }
 }
 
-// Flies for a minute, or until the bird lands.
-pub fn Flier.advance(edit self, course: Intent, wind: Wind, edit rng: Rng) {
+// Flies the leader's course for a minute, or until this bird lands. `me` is its number in `flock`.
+pub fn Flier.advance(edit self, me: Size, flock: Flock, course: Intent, wind: Wind, edit rng: Rng) {
   claim @entrant == old @entrant
 
   Fix { ms, position, .. } = @last_fix()
   step = course.airspeed + wind.push_along(course.heading)
   meters_left = F64(position.distance_to(@entrant.home))
-  if meters_left <= step {
-    minutes = meters_left / step
-    @effort += minutes
-    @reach(
-      @entrant.home,
-      ms + ((minutes * F64(minute_ms)).ceil().to_int() else panic("it's within a minute")),
-    )
-    @progress = :home
-    return
-  }
 
-  @effort += 1.0
-  @reach(position.moved(course.heading, step), ms + minute_ms)
+  // A step is shorter than a bird can see, so one that lands is already flying its own course.
+  lands = meters_left <= step
+  minutes = if lands { meters_left / step } else { 1.0 }
+  next = if lands { @entrant.home } else { position.moved(course.heading, step) }
+  @track.push(Fix {
+    ms: ms + whole_ms(minutes),
+    position: next,
+    recognized: recognized_at(next, @entrant.known),
+    flock_size: flock.size(),
+    following: if flock.leader == me { none } else { flock.leader },
+  })
+
+  @effort += minutes * flock.effort_of(me)
   @wander(edit rng)
-  if @is_out_of_time() { @progress = :strayed }
+  @progress = if lands { :home } else if @is_out_of_time() { :strayed } else { :flying }
 }
 
-fn Flier.reach(edit self, position: Point, ms: Int) {
-  @track.push(Fix { ms, position, recognized: recognized_at(position, @entrant.known) })
+fn whole_ms(minutes: F64) -> Int {
+  (minutes * F64(minute_ms)).ceil().to_int() else panic("a step takes at most a minute")
 }
 
 // The noise is scaled so that the error's spread stays the same however long the bird flies.

@@ -4,7 +4,7 @@ import ./geography { Point, clubhouse }
 const calm = Wind { from_degrees: 0, meters_per_minute: 0 }
 
 fn bird(home: Point, known: [Landmark], build: Build = :all_rounder) -> Entrant {
-  Entrant { home, build, known: copy known }
+  Entrant { home, build, temper: :steady, known: copy known }
 }
 
 fn fly_seeded(entrants: [Entrant], site: Landmark, seed: Int, wind: Wind = calm) -> List<Flier> {
@@ -20,7 +20,7 @@ fn usual_ms(entrant: Entrant, site: Landmark, wind: Wind = calm) -> Int {
 }
 
 test "a bird with its bearings flies straight home" {
-  // It's 14.3 km, which is 11 minutes and 26 seconds at top speed.
+  // It's 14.3 km, which is 11 minutes and 24 seconds at top speed.
   flier = fly_seeded([bird(clubhouse, [:zaventem])], :zaventem, each(0..10))[0]
   expect flier.progress is :home and 675_000 < flier.ms() < 705_000
   expect flier.track[0].recognized == :zaventem
@@ -52,6 +52,37 @@ test "a spent bird that's lost in a headwind gives up" {
   expect strays.all(stray => stray.ms() == 438 * 60_000)
 }
 
+test "flying in a flock saves effort" {
+  entrant = bird(clubhouse, Landmark.all)
+  alone = fly_seeded([entrant], :noyon, 1)[0]
+  together = fly_seeded(List.filled(10, entrant), :noyon, 1)
+  expect together.all(flier => flier.effort < alone.effort * 0.8 and flier.ms() < alone.ms())
+}
+
+const west = Point { east: -17_000, north: 4_000 }
+const east = Point { east: 17_000, north: 5_000 }
+
+// Flies a bird of the eastern loft with three guides from the western one.
+fn fly_with_rivals(known: [Landmark], seed: Int) -> Flier {
+  guides = List.filled(3, bird(west, Landmark.all))
+  fly_seeded([bird(east, known)] + guides, :halle, seed)[0]
+}
+
+test "a flock drags a bird that knows nothing to someone else's loft" {
+  expect fly_with_rivals([], each(0..10)).track.any(fix => fix.position.is_within(4_000, west))
+}
+
+test "a bird breaks away where it recognizes the way home, and not before" {
+  seed = each(0..10)
+  flier = fly_with_rivals([:asse], seed)
+  at = flier.track.find_where(fix => fix.recognized == :asse) else panic("the guides pass Asse")
+  expect flier.track[1..=at].all(fix => fix.following is not none)
+  expect flier.track[at + 1].position.east > flier.track[at].position.east + 500
+  expect flier.progress is :home and flier.ms() < fly_with_rivals([], seed).ms()
+}
+
+test "a release with no birds ends" { expect fly_seeded([], :melun, 0).is_empty() }
+
 type Offset = Int where -14_000 <= it <= 14_000
 data Sample { east: Offset, north: Offset, build: Build, known: List<Landmark> }
 
@@ -62,7 +93,8 @@ test "every track runs from the release, with no jumps, and a landing is at home
 ) {
   var rng = random.new(seed)
   entrants = samples.map(it => bird(Point { east: it.east, north: it.north }, it.known, it.build))
-  for i, flier in fly(entrants, site, wind.draw(edit rng), edit rng) {
+  fliers = fly(entrants, site, wind.draw(edit rng), edit rng)
+  for i, flier in fliers {
     fixes = flier.track
     expect fixes[0].position == site.position() and fixes[0].ms == 0
     expect flier.progress is not :flying
@@ -72,7 +104,13 @@ test "every track runs from the release, with no jumps, and a landing is at home
       // Nothing is faster than a sprinter on its best day, with the strongest wind behind it.
       meters = fixes[at - 1].position.distance_to(fixes[at].position)
       ms = fixes[at].ms - fixes[at - 1].ms
-      expect ms <= 60_000 and meters * 60_000 <= 1_628 * ms
+      expect ms <= 60_000 and meters * 60_000 <= 1_608 * ms
+
+      // A follower is where its leader is, unless the leader has just landed.
+      if fixes[at].following is some(leader) {
+        ahead = fliers[leader].track[at].position
+        expect ahead == fixes[at].position or ahead == entrants[leader].home
+      }
     }
   }
 }

@@ -7,6 +7,10 @@ pub data Fix {
   ms: Int,  // since the release
   position: Point,
   recognized: Landmark? = none,
+
+  // The flock that it came here in, and the entrant that it was following, if any.
+  flock_size: Int = 1,
+  following: Size? = none,
 }
 
 // Whether every landmark that was recognized on this track was known to the bird, and in its sight.
