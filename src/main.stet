@@ -10,12 +10,14 @@ import server/http
 import server/members
 import server/saved_state
 import ./routes/accounts
+import ./routes/birds
 import ./routes/landmarks
 import ./routes/lofts
 import ./state { database }
 
 fn add_routes(edit router: http.Router<Text>) {
   accounts.add_routes(edit router)
+  birds.add_routes(edit router)
   landmarks.add_routes(edit router)
   lofts.add_routes(edit router)
   router.health("/healthz", () => true)

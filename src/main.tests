@@ -2,14 +2,14 @@
 import server/access_test { Customer }
 import server/request_search
 import server/scenarios { day, wait }
-import ./scenes { found_loft, log_in, sign_up, with_server }
+import ./scenes { add_bird, log_in, member_at, sign_up, with_server }
 
 with scenarios
 
 // If a test can't make a route work, send that route a request here.
 fn set_up_customer(name: Str) -> Customer {
-  (owner, spare) = (sign_up(name), log_in(name))
-  expect found_loft(owner, "Loft of {name}", 3000, -4000).status() == 201
+  (owner, spare) = (member_at(name, 3000, -4000), log_in(name))
+  _ = add_bird(owner, "Spare of {name}")
   Customer { people: [owner], leavers: [(spare, spare.new_request("POST", "/logout", ""))] }
 }
 

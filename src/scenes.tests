@@ -17,3 +17,15 @@ pub fn found_loft(member: TestClient, name: Str, east: Int, north: Int) -> Reply
   position = json.object().put("east", east).put("north", north)
   member.post("/loft", json.object().put("name", name).object("position", position).finish())
 }
+
+// Signs up a member, whose loft is called "Loft of NAME".
+pub fn member_at(name: Str, east: Int, north: Int) -> TestClient {
+  member = sign_up(name)
+  expect found_loft(member, "Loft of {name}", east, north).status() == 201
+  member
+}
+
+// Returns the new bird's id.
+pub fn add_bird(member: TestClient, name: Str) -> Text {
+  member.post("/birds", json.object().put("name", name).finish()).text_at("id")
+}

@@ -7,6 +7,7 @@ fn loft_at(name: Str, east: Int) -> Loft { Loft { name, position: Point { east, 
 fn club() -> State {
   var state = State {}
   state.lofts.insert("ann", loft_at("Ann's", 0))
+  state.birds.insert(("ann", "blue"), Bird("Blue", :stayer, :bold))
   state
 }
 
@@ -29,9 +30,17 @@ test "a loft never moves" {
     == "a loft never moves"
 }
 
+test "a member can change only their own birds" {
+  expect broken_rule(club(), "ann", state => state.birds.remove(("ann", "blue"))) == ""
+  expect broken_rule(club(), each("bo", ""), state => state.birds.remove(("ann", "blue")))
+    == "a member can change only their own birds"
+}
+
 test "a removed member's rows are deleted, and nobody else's are" {
   var state = club(), tx = saved_state.fake_tx("ann", Moment.epoch())
   state.lofts.insert("bo", loft_at("Bo's", 0))
+  state.birds.insert(("bo", "red"), Bird("Red", :stayer, :bold))
   state.remove_member(edit tx, "ann")
   expect state.lofts.all().keys() == ["bo"]
+  expect state.birds.all().keys() == [("bo", "red")]
 }

@@ -1,0 +1,59 @@
+// A member's own birds. Nobody else can see them until they race.
+import error
+import json { Json }
+import server/http { Created, Reply, Request, Response, SignedIn }
+import server/verbs { Verbs }
+import /src/bird { Bird }
+import /src/breed { Build, Temper }
+import /src/loft { Name }
+import /src/state { database, max_birds_per_loft }
+
+pub fn add_routes(edit router: http.Router<Text>) {
+  router.write("POST /birds", invent)
+  router.read("GET /birds", list)
+  router.read("GET /birds/:id", show)
+  router.write("DELETE /birds/:id", retire)
+}
+
+data NewBird is Json { name: Name, build: Build = :all_rounder, temper: Temper = :steady }
+data BirdView is Json { id: Text, name: Text, build: Build, temper: Temper }
+data BirdList is Json { birds: List<BirdView> }
+
+fn view(id: Str, bird: Bird) -> BirdView {
+  BirdView { id, name: bird.name, build: bird.build, temper: bird.temper }
+}
+
+fn invent(caller: SignedIn<Text>, request: Request, new: NewBird) -> Response {
+  database.write(request, caller, (state, tx) => {
+    if not state.lofts.has(tx.user_id) {
+      fail error.conflict("Found a loft first.", code: "no_loft")
+    }
+
+    if state.birds.count_under(tx.user_id) >= max_birds_per_loft {
+      fail error.conflict("Your loft is full. Retire a bird first.", code: "loft_full")
+    }
+
+    (id, bird) = (tx.new_id(), Bird(new.name, new.build, new.temper))
+    state.birds.insert((tx.user_id, id), bird)
+    Created(view(id, bird)).respond()
+  })
+}
+
+fn list(caller: SignedIn<Text>, request: Request) -> BirdList {
+  database.read(request, state => {
+    birds = state.birds.all().under(caller.id).to_list()
+    BirdList { birds: birds.map((((_, id), bird)) => view(id, bird)) }
+  })
+}
+
+fn show(caller: SignedIn<Text>, request: Request, id: Str) -> BirdView {
+  database.read(request, state => view(id, error.found(state.birds.get((caller.id, id)))))
+}
+
+fn retire(caller: SignedIn<Text>, request: Request, id: Str) -> Response {
+  database.write(request, caller, (state, tx) => {
+    _ = error.found(state.birds.get((tx.user_id, id)))
+    state.birds.remove((tx.user_id, id))
+    http.empty(204)
+  })
+}
