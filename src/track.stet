@@ -21,3 +21,10 @@ pub spec fn recognizes_only(track: [Fix], known: [Landmark]) -> Bool {
     }
   }
 }
+
+// Whether a bird on this track flew past the landmark.
+pub fn passes(track: [Fix], landmark: Landmark) -> Bool {
+  claim result == any fix in track { landmark.is_in_sight_of(fix.position) }
+
+  track.any(fix => landmark.is_in_sight_of(fix.position))
+}
