@@ -70,6 +70,9 @@ fn recognized_at(position: Point, known: [Landmark]) -> Landmark? {
 
 fn Flier.last_fix(self) -> Fix { @track[@track.size - 1] }
 
+// How long it has flown.
+pub fn Flier.ms(self) -> Int { @last_fix().ms }
+
 fn Flier.sees_home(self) -> Bool { @last_fix().position.is_within(sight, @entrant.home) }
 
 fn Flier.knows_way(self) -> Bool {
@@ -131,5 +134,5 @@ fn Flier.wander(edit self, edit rng: Rng) {
 }
 
 fn Flier.is_out_of_time(self) -> Bool {
-  @last_fix().ms * slowest_clocked >= @track[0].position.distance_to(@entrant.home) * minute_ms
+  @ms() * slowest_clocked >= @track[0].position.distance_to(@entrant.home) * minute_ms
 }

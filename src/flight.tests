@@ -12,8 +12,6 @@ fn fly_seeded(entrants: [Entrant], site: Landmark, seed: Int, wind: Wind = calm)
   fly(entrants, site, wind, edit rng)
 }
 
-fn Flier.ms(self) -> Int { @track[@track.size - 1].ms }
-
 // The total time of twenty flights alone, which evens out form and luck.
 fn usual_ms(entrant: Entrant, site: Landmark, wind: Wind = calm) -> Int {
   List.filled_by(20, seed => fly_seeded([entrant], site, seed, wind)[0].ms()).sum()

@@ -9,6 +9,8 @@ import server/config
 import server/http
 import server/members
 import server/saved_state
+import server/saved_state_disk
+import ./liberation
 import ./routes/accounts
 import ./routes/birds
 import ./routes/landmarks
@@ -20,6 +22,7 @@ fn add_routes(edit router: http.Router<Text>) {
   birds.add_routes(edit router)
   landmarks.add_routes(edit router)
   lofts.add_routes(edit router)
+  liberation.add_job(edit router)
   router.health("/healthz", () => true)
 }
 
@@ -40,7 +43,7 @@ pub fn main() {
 
   // Check the settings first, since opening the data may upgrade it, and that can't be undone.
   http_config.validate(host)
-  with saved_state.Store = database.open() {
+  with saved_state.Store = saved_state_disk.open(database) {
     // Up to four cores serve requests. They share what's provided above, and each has its own
     // copy of anything that's created inside this call.
     cores.each(config.core_count(port), _ => {

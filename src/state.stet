@@ -4,6 +4,8 @@ import server/saved_state { Tx }
 import server/store
 import ./bird { Bird }
 import ./loft { Loft }
+import ./release { Release }
+import ./track { Fix, passes }
 
 pub const max_lofts = 200
 pub const max_birds_per_loft = 20
@@ -14,21 +16,54 @@ pub LoftIndexes is store.Indexes<Text, Loft> {
   fn add_keys(edit self, _owner: Text, loft: Loft) { @name.add_unique(unicode.name_key(loft.name)) }
 }
 
+pub data BirdIndexes { booked_for: store.Index<Text> }
+
+pub BirdIndexes is store.Indexes<(Text, Text), Bird> {
+  fn add_keys(edit self, _key: (Text, Text), bird: Bird) {
+    if bird.booking is some(booking) { @booked_for.add(booking.release) }
+  }
+}
+
+pub data ReleaseIndexes { due: store.Due, trainer: store.Index<Text> }
+
+pub ReleaseIndexes is store.Indexes<Text, Release> {
+  fn add_keys(edit self, _id: Text, release: Release) {
+    if release.outcome is none { @due.add(release.at) }
+    if release.kind is :training(owner) { @trainer.add(owner) }
+  }
+}
+
+// Releases and tracks grow all winter, so they're kept on disk.
 pub type State {
-  // A loft's id is its owner's.
+  // By owner.
   pub lofts: store.Table<Text, Loft, store.InMemory, LoftIndexes> = store.Table(),
-  pub birds: store.Table<(Text, Text), Bird> = store.Table(),  // by owner and id
+  // By owner and id.
+  pub birds: store.Table<(Text, Text), Bird, store.InMemory, BirdIndexes> = store.Table(),
+  // By a training flight's id, or a race's date.
+  pub releases: store.Table<Text, Release, store.OnDisk, ReleaseIndexes> = store.Table(),
+  // By the ids of the release and the bird.
+  pub tracks: store.Table<(Text, Text), List<Fix>, store.OnDisk> = store.Table(),
 }
 
 pub State is store.Tables
 
 pub const database = saved_state.Database<State>.new()
 
-// Deletes a removed member's rows. The library calls it as that member.
-pub fn State.remove_member(edit self, edit tx: Tx, _member_id: Str) {
-  State { lofts: _, birds: _ } = self  // A new table won't compile until it's listed here.
+// Deletes a batch of a removed member's rows, and returns whether there may be more. The library
+// calls it as that member. The races that their birds flew stay, as they're the club's.
+pub fn State.remove_member(edit self, edit tx: Tx, _member_id: Str) -> Bool {
+  // A new table won't compile until it's listed here.
+  State { lofts: _, birds: _, releases: _, tracks: _ } = self
   @lofts.remove(tx.user_id)
   _ = @birds.remove_range(:under(tx.user_id))
+
+  trainings = @releases.all_with_key(it => it.trainer, tx.user_id).limit(50).keys()
+  for id in trainings {
+    @releases.remove(id)
+    _ = @tracks.remove_range(:under(id))
+  }
+
+  not trainings.is_empty()
 }
 
 pub State is saved_state.Stored {
@@ -37,7 +72,8 @@ pub State is saved_state.Stored {
   // This runs after every change, whichever route or job made it. If a rule is broken, nothing is
   // saved.
   fn rules(before: State, after: State, edit tx: Tx) {
-    State { lofts, birds } = after  // A new table won't compile until it's listed here.
+    // A new table won't compile until it's listed here.
+    State { lofts, birds, releases, tracks } = after
 
     only_own_loft = lofts.all_changes(before.lofts, (owner, _, _) => owner == tx.user_id)
     tx.guard_rule("a member can change only their own loft", only_own_loft)
@@ -48,7 +84,36 @@ pub State is saved_state.Stored {
 
     tx.guard_rule("a loft never moves", lofts_stay)
 
-    only_own_birds = birds.all_changes(before.birds, ((owner, _), _, _) => owner == tx.user_id)
-    tx.guard_rule("a member can change only their own birds", only_own_birds)
+    only_own_birds = birds.all_changes(before.birds, ((owner, id), was, now) => {
+      owner == tx.user_id or (now is not none and new_track(before, after, id, was) is not none)
+    })
+
+    tx.guard_rule("only its owner or its flight can change a bird", only_own_birds)
+
+    learns_by_flying = birds.all_changes(before.birds, ((_, id), was, now) => {
+      bird = now else return true
+      learned = bird.known.filter(landmark => was?.known.has(landmark) != true)
+      track = new_track(before, after, id, was) else []
+      learned.all(landmark => passes(track, landmark))
+    })
+
+    tx.guard_rule("a bird learns only landmarks that it flew past", learns_by_flying)
+
+    flown_once = releases.all_changes(before.releases, (_, was, now) => {
+      was?.outcome is none or (now is none and was?.kind == :training(tx.user_id))
+    })
+
+    tracks_stay = tracks.all_changes(before.tracks, ((release, _), was, now) => {
+      was is none or (now is none and not releases.has(release))
+    })
+
+    tx.guard_rule("a result never changes", flown_once and tracks_stay)
   }
+}
+
+// The track that a change saves for the flight that a bird was booked for.
+fn new_track(before: State, after: State, bird_id: Str, was: Bird?) -> List<Fix>? {
+  booking = try was?.booking
+  key = (booking.release, bird_id)
+  if before.tracks.has(key) { none } else { after.tracks.get(key) }
 }

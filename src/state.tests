@@ -1,6 +1,9 @@
 // These tests break each rule in `State.rules` on purpose. The routes never do, so nothing else
 // would notice if a rule were weakened or removed.
-import ./geography { Point }
+import ./bird { Booking }
+import ./geography { Point, clubhouse }
+import ./liberation { liberate }
+import ./release { Kind }
 
 fn loft_at(name: Str, east: Int) -> Loft { Loft { name, position: Point { east, north: 0 } } }
 
@@ -30,17 +33,68 @@ test "a loft never moves" {
     == "a loft never moves"
 }
 
-test "a member can change only their own birds" {
-  expect broken_rule(club(), "ann", state => state.birds.remove(("ann", "blue"))) == ""
-  expect broken_rule(club(), each("bo", ""), state => state.birds.remove(("ann", "blue")))
-    == "a member can change only their own birds"
+// Books Ann's bird for a release with the id "r".
+fn club_with(kind: Kind) -> State {
+  var state = club()
+  state.releases.insert("r", Release { kind, site: :halle, at: Moment.epoch() })
+  expect state.birds.update(("ann", "blue"), bird => {
+    expect bird.book(Booking { release: "r", at: Moment.epoch() }, Moment.epoch())
+  })
+
+  state
 }
 
-test "a removed member's rows are deleted, and nobody else's are" {
-  var state = club(), tx = saved_state.fake_tx("ann", Moment.epoch())
+fn club_after(kind: Kind) -> State {
+  var state = club_with(kind)
+  liberate(edit state, "r", seed: 1)
+  state
+}
+
+test "only its owner or its flight can change a bird" {
+  expect broken_rule(club(), "ann", state => state.birds.remove(("ann", "blue"))) == ""
+  expect broken_rule(club_with(:race), "", state => liberate(edit state, "r", seed: 1)) == ""
+  expect broken_rule(club_with(:race), each("bo", ""), state => state.birds.remove(("ann", "blue")))
+    == "only its owner or its flight can change a bird"
+}
+
+test "a bird learns only landmarks that it flew past" {
+  expect broken_rule(club_with(:race), "", state => {
+    liberate(edit state, "r", seed: 1)
+    state.tracks.put(("r", "blue"), [Fix { ms: 0, position: clubhouse }])
+  }) == "a bird learns only landmarks that it flew past"
+
+  expect broken_rule(club_after(:race), "ann", state => {
+    state.birds.put(("ann", "twin"), state.birds.get(("ann", "blue")) else panic("it's there"))
+  }) == "a bird learns only landmarks that it flew past"
+}
+
+test "a result never changes" {
+  (raced, rule) = (club_after(:race), "a result never changes")
+  expect broken_rule(raced, "", state => liberate(edit state, "r", seed: 2)) == rule
+  expect broken_rule(raced, "ann", state => state.releases.remove("r")) == rule
+  expect broken_rule(raced, "ann", state => state.tracks.put(("r", "blue"), [])) == rule
+  expect broken_rule(raced, "ann", state => state.tracks.remove(("r", "blue"))) == rule
+  expect broken_rule(club_after(:training("ann")), "bo", state => state.releases.remove("r"))
+    == rule
+}
+
+test "a removed member's rows are deleted, apart from races, and nobody else's are" {
+  kind: Kind = each(Kind.race, Kind.training("ann"))
+  var state = club_after(kind), tx = saved_state.fake_tx("ann", Moment.epoch())
   state.lofts.insert("bo", loft_at("Bo's", 0))
   state.birds.insert(("bo", "red"), Bird("Red", :stayer, :bold))
-  state.remove_member(edit tx, "ann")
+  for i in 0..120 {
+    owner = if i == 0 { "bo" } else { "ann" }
+    state.releases.insert("t{i}", Release {
+      kind: :training(owner),
+      site: :halle,
+      at: Moment.epoch(),
+    })
+  }
+
+  while state.remove_member(edit tx, "ann") {}
   expect state.lofts.all().keys() == ["bo"]
   expect state.birds.all().keys() == [("bo", "red")]
+  expect state.releases.all().keys() == if kind is :race { ["r", "t0"] } else { ["t0"] }
+  expect state.tracks.has(("r", "blue")) == (kind is :race)
 }
