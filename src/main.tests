@@ -2,7 +2,7 @@
 import server/access_test { Customer }
 import server/request_search
 import server/scenarios { day, wait }
-import ./scenes { add_bird, log_in, member_at, sign_up, with_server }
+import ./scenes { add_bird, log_in, member_at, sign_up, train, with_server }
 
 with scenarios
 
@@ -10,6 +10,10 @@ with scenarios
 fn set_up_customer(name: Str) -> Customer {
   (owner, spare) = (member_at(name, 3000, -4000), log_in(name))
   _ = add_bird(owner, "Spare of {name}")
+  expect train(owner, [add_bird(owner, "Flier of {name}")], "halle").status() == 201
+  expect train(owner, [add_bird(owner, "Waiter of {name}")], "halle", "2027-03-05T10:00:00Z")
+      .status()
+    == 201
   Customer { people: [owner], leavers: [(spare, spare.new_request("POST", "/logout", ""))] }
 }
 

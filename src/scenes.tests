@@ -29,3 +29,14 @@ pub fn member_at(name: Str, east: Int, north: Int) -> TestClient {
 pub fn add_bird(member: TestClient, name: Str) -> Text {
   member.post("/birds", json.object().put("name", name).finish()).text_at("id")
 }
+
+pub fn status_of(member: TestClient, bird: Str) -> Text {
+  member.get("/birds/{bird}").text_at("status")
+}
+
+// Without a time, the birds are released at once.
+pub fn train(member: TestClient, birds: List<Text>, site: Str, release_at: Str? = none) -> Reply {
+  member.post("/trainings", json.encode(TrainingPlan { birds, site, release_at }))
+}
+
+data TrainingPlan is json.Json { birds: List<Text>, site: Text, release_at: Text? }

@@ -1,0 +1,85 @@
+// What a member is shown of a release, whether it's a training flight or a race.
+import json { Json }
+import /src/landmark { Landmark }
+import /src/liberation
+import /src/ranking { MetersPerMinute }
+import /src/release { Entry, Release }
+import /src/sheet { Line }
+import /src/state { State }
+import /src/wind { Wind }
+
+pub type Stage = planned | flying | finished
+pub type LineStatus = booked | flying | home | strayed
+
+pub data LineView {
+  place: Int? = none,
+  bird_id: Text,
+  bird: Text,
+  loft: Text,
+  status: LineStatus,
+  distance_m: Int,
+  arrived_at: Moment? = none,
+  time_ms: Int? = none,
+  meters_per_minute: MetersPerMinute? = none,
+}
+
+pub data Report is Json {
+  id: Text,
+  site: Landmark,
+  release_at: Moment,
+  stage: Stage,
+  wind: Wind?,
+  birds: List<LineView>,
+}
+
+pub data Summary is Json { id: Text, site: Landmark, release_at: Moment, stage: Stage }
+
+pub fn summary(id: Str, release: Release, now: Moment) -> Summary {
+  stage: Stage = if release.outcome is some(outcome) {
+    if sheet.is_final(outcome.flights, (now - release.at).ms()) { :finished } else { :flying }
+  } else if now < release.at {
+    :planned
+  } else {
+    :flying
+  }
+
+  Summary { id, site: release.site, release_at: release.at, stage }
+}
+
+// Until the birds are released, a member sees only their own.
+pub fn report(state: State, viewer: Str, id: Str, release: Release, now: Moment) -> Report {
+  Summary { site, release_at, stage, .. } = summary(id, release, now)
+  birds = if release.outcome is some(outcome) {
+    sheet.lines_at(outcome.flights, (now - release_at).ms())
+      .map(line => line_view(line, release_at))
+  } else {
+    own = liberation.entries(state, id, site).filter(entry => entry.owner == viewer)
+    own.map(entry => entry_view(entry, if stage is :planned { :booked } else { :flying }))
+  }
+
+  Report { id, site, release_at, stage, wind: release.outcome?.wind, birds }
+}
+
+fn entry_view(entry: Entry, status: LineStatus) -> LineView {
+  LineView {
+    bird_id: entry.bird_id,
+    bird: entry.bird_name,
+    loft: entry.loft_name,
+    status,
+    distance_m: entry.meters,
+  }
+}
+
+fn line_view(line: Line, release_at: Moment) -> LineView {
+  match line.mark {
+    :out => entry_view(line.entry, :flying)
+    :strayed => entry_view(line.entry, :strayed)
+    :clocked(clocking, place) => LineView {
+      ..entry_view(line.entry, :home),
+      place,
+      arrived_at: release_at + Duration.from_ms(clocking.ms),
+      time_ms: clocking.ms,
+      meters_per_minute: clocking.speed(),
+    }
+  }
+}

@@ -1,0 +1,98 @@
+// A member's training flights, which nobody else can see.
+import error
+import json { Json }
+import server/http { Created, Reply, Request, Response, SignedIn }
+import server/verbs { Verbs }
+import /src/bird { Booking }
+import /src/landmark { Landmark }
+import /src/liberation
+import /src/release { Release }
+import /src/state { State, database, max_birds_per_loft }
+import ./booking
+import ./reports { Report, Summary }
+
+pub fn add_routes(edit router: http.Router<Text>) {
+  router.write("POST /trainings", plan)
+  router.read("GET /trainings", list)
+  router.read("GET /trainings/:id", show)
+  router.write("DELETE /trainings/:id", cancel)
+}
+
+// Someone else's gets 404, as if it didn't exist.
+fn own_training(state: State, owner: Str, id: Str) -> Release {
+  claim if succeeds { result.kind is :training(trainer) and trainer == owner }
+
+  release = error.found(state.releases.get(id))
+  if release.kind is :training(trainer) and trainer == owner { return release }
+  fail error.not_found()
+}
+
+type Team = List<Text>
+  where 1 <= it.size <= max_birds_per_loft and Set.of(it).size == it.size,
+    "must be 1 to 20 different birds"
+
+// Without `release_at`, the birds are released at once.
+data NewTraining is Json { birds: Team, site: Landmark, release_at: Moment? = none }
+
+fn plan(caller: SignedIn<Text>, request: Request, new: NewTraining) -> Response {
+  database.write(request, caller, (state, tx) => {
+    at = new.release_at else tx.now
+    if at < tx.now {
+      fail error.bad_request("That time has passed.", code: "in_the_past")
+    }
+
+    loft =
+      state.lofts.get(tx.user_id) else fail error.conflict("Found a loft first.", code: "no_loft")
+    if new.site.is_in_sight_of(loft.position) {
+      fail error.bad_request("That site is in sight of your loft.", code: "too_close")
+    }
+
+    id = tx.new_id()
+    for bird_id in new.birds {
+      booking.book(edit state, tx, bird_id, Booking { release: id, at })
+    }
+
+    release = Release { kind: :training(tx.user_id), site: new.site, at }
+    state.releases.insert(id, release)
+    Created(reports.report(state, tx.user_id, id, release, tx.now)).respond()
+  })
+}
+
+type PageSize = Int where 1 <= it <= 200
+data Wanted is http.Query { from: Text = "", limit: PageSize = 50 }
+
+data TrainingList { trainings: List<Summary>, next: Text? }
+TrainingList is Json { writes_null = true }
+
+// The one that was planned last comes first.
+fn list(caller: SignedIn<Text>, request: Request, wanted: Wanted) -> TrainingList {
+  now = Clock.now()
+  database.read(request, state => {
+    rows = state.releases.all_with_key(it => it.trainer, caller.id).reversed()
+    page = rows.page(wanted.from, wanted.limit, (id, release) => reports.summary(id, release, now))
+    TrainingList { trainings: page.items, next: page.next }
+  })
+}
+
+fn show(caller: SignedIn<Text>, request: Request, id: Str) -> Report {
+  now = Clock.now()
+  database.read(request, state => {
+    reports.report(state, caller.id, id, own_training(state, caller.id, id), now)
+  })
+}
+
+fn cancel(caller: SignedIn<Text>, request: Request, id: Str) -> Response {
+  database.write(request, caller, (state, tx) => {
+    release = own_training(state, tx.user_id, id)
+    if release.outcome is not none or release.at <= tx.now {
+      fail error.conflict("The birds have been released.", code: "released")
+    }
+
+    for entry in liberation.entries(state, id, release.site) {
+      booking.withdraw(edit state, tx, entry.bird_id, id)
+    }
+
+    state.releases.remove(id)
+    http.empty(204)
+  })
+}

@@ -1,0 +1,106 @@
+import server/scenarios { day, hour, kill, minute, start, wait }
+import /src/scenes { add_bird, member_at, status_of, train, with_server }
+
+with scenarios
+
+const tuesday = "2027-03-02T10:00:00Z"
+
+test "a training flight teaches its birds the landmarks on the way, once they're home" {
+  with_server(() => {
+    ann = member_at("ann", 0, 0)
+    (blue, idle) = (add_bird(ann, "Blauwe"), add_bird(ann, "Idle"))
+    path = "/trainings/{train(ann, [blue], "zaventem").text_at("id")}"
+
+    wait(5 * minute)
+    expect ann.get(path).text_at("stage") == "flying" and not ann.get(path).contains("arrived_at")
+    away = ann.get("/birds/{blue}")
+    expect away.text_at("status") == "away" and away.json_at("landmarks") == "[]"
+    expect not away.contains("ready_at")
+
+    wait(hour)
+    report = ann.get(path)
+    expect report.text_at("stage") == "finished" and report.int_at("birds.size") == 1
+    expect report.text_at("birds.0.status") == "home"
+      and report.int_at("birds.0.distance_m") == 14_305
+
+    home = ann.get("/birds/{blue}")
+    expect home.text_at("status") == "resting" and home.contains("ready_at")
+    expect home.contains("zaventem") and home.contains("mechelen") and not home.contains("halle")
+    expect ann.get("/birds/{idle}").json_at("landmarks") == "[]"
+  })
+}
+
+test "a bird can't be sent off or retired while it's booked, away or resting" {
+  with_server(() => {
+    ann = member_at("ann", 0, 0)
+    (blue, red) = (add_bird(ann, "Blauwe"), add_bird(ann, "Rode"))
+    expect train(ann, [blue], "halle", tuesday).status() == 201
+
+    for (delay, code) in [
+      (0s, "bird_booked"),
+      (day + 65 * minute, "bird_away"),
+      (2 * hour, "bird_resting"),
+    ] {
+      wait(delay)
+      expect train(ann, [red, blue], "halle").text_at("error") == code
+      expect ann.delete("/birds/{blue}").text_at("error") == code
+      expect status_of(ann, red) == "ready"
+    }
+
+    wait(2 * day)
+    expect train(ann, [red, blue], "halle").status() == 201
+  })
+}
+
+test "a training flight can be canceled until its release" {
+  with_server(() => {
+    ann = member_at("ann", 0, 0)
+    blue = add_bird(ann, "Blauwe")
+    planned = train(ann, [blue], "halle", tuesday)
+    expect planned.text_at("stage") == "planned" and planned.text_at("birds.0.status") == "booked"
+    expect ann.delete("/trainings/{planned.text_at("id")}").status() == 204
+    expect status_of(ann, blue) == "ready" and ann.get("/trainings").int_at("trainings.size") == 0
+
+    released = train(ann, [blue], "halle")
+    expect ann.delete("/trainings/{released.text_at("id")}").text_at("error") == "released"
+  })
+}
+
+test "a training flight that makes no sense is refused" {
+  with_server(() => {
+    (ann, bo) = (member_at("ann", 0, 0), member_at("bo", 0, 0))
+    blue = add_bird(ann, "Blauwe")
+    expect train(ann, [], "halle").status() == 400
+    expect train(ann, [blue, blue], "halle").status() == 400
+    expect train(ann, [blue], "barcelona").status() == 400
+    expect train(ann, [blue], "mechelen").text_at("error") == "too_close"
+    expect train(ann, [blue], "halle", "2027-03-01T08:00:00Z").text_at("error") == "in_the_past"
+    expect train(bo, [blue], "halle").status() == 404
+  })
+}
+
+test "a release that falls due while the server is down is flown as of its own time" {
+  with_server(() => {
+    ann = member_at("ann", 0, 0)
+    id = train(ann, [add_bird(ann, "Blauwe")], "zaventem", tuesday).text_at("id")
+    kill()
+    wait(3 * day)
+    start([])
+    wait(minute)
+    expect ann.get("/trainings/{id}").text_at("birds.0.arrived_at").starts_with("2027-03-02T10:")
+  })
+}
+
+test "training flights are listed in pages, latest first" {
+  with_server(() => {
+    ann = member_at("ann", 0, 0)
+    for site in ["halle", "mons"] {
+      expect train(ann, [add_bird(ann, site)], site).status() == 201
+    }
+
+    first = ann.get("/trainings?limit=1")
+    second = ann.get("/trainings?limit=1&from={first.text_at("next")}")
+    expect first.text_at("trainings.0.site") == "mons"
+    expect second.text_at("trainings.0.site") == "halle" and second.json_at("next") == "null"
+  })
+}
