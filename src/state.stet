@@ -90,6 +90,30 @@ pub State is saved_state.Stored {
 
     tx.guard_rule("only its owner or its flight can change a bird", only_own_birds)
 
+    booked_when_ready = birds.all_changes(before.birds, (_, was, now) => {
+      now?.booking is none
+        or now?.booking == was?.booking
+        or (was is some(bird)
+          and bird.booking is none
+          and bird.home_at <= tx.now
+          and bird.rested_at <= tx.now)
+    })
+
+    kept_booked_when_ready =
+      tx.keeps_rule("a bird that's away, resting or booked can't be booked", booked_when_ready)
+    proved require kept_booked_when_ready
+
+    rest_stands = birds.all_changes(before.birds, (_, was, now) => {
+      if was is some(earlier) and now is some(later) {
+        earlier.rested_at <= later.rested_at
+      } else {
+        true
+      }
+    })
+
+    kept_rest_stands = tx.keeps_rule("a bird's rest is never cut short", rest_stands)
+    proved require kept_rest_stands
+
     learns_by_flying = birds.all_changes(before.birds, ((_, id), was, now) => {
       bird = now else return true
       learned = bird.known.filter(landmark => was?.known.has(landmark) != true)

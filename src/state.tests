@@ -57,6 +57,30 @@ test "only its owner or its flight can change a bird" {
     == "only its owner or its flight can change a bird"
 }
 
+test "a bird that's away, resting or booked can't be booked" {
+  rule = "a bird that's away, resting or booked can't be booked"
+  later = Moment.epoch() + 1000h
+
+  // The change is made at the epoch, and this books the bird as if it were later.
+  expect broken_rule(club_after(:race), "ann", state => {
+    expect state.birds.update(("ann", "blue"), bird => {
+      expect bird.book(Booking { release: "next", at: later }, later)
+    })
+  }) == rule
+
+  var rebooked = Bird("Blue", :stayer, :bold)
+  expect rebooked.book(Booking { release: "next", at: later }, later)
+  expect broken_rule(club_with(:race), "ann", state => state.birds.put(("ann", "blue"), rebooked))
+    == rule
+  expect broken_rule(club(), "ann", state => state.birds.put(("ann", "blue"), rebooked)) == ""
+}
+
+test "a bird's rest is never cut short" {
+  expect broken_rule(club_after(:race), "ann", state => {
+    state.birds.put(("ann", "blue"), Bird("Blue", :stayer, :bold))
+  }) == "a bird's rest is never cut short"
+}
+
 test "a bird learns only landmarks that it flew past" {
   expect broken_rule(club_with(:race), "", state => {
     liberate(edit state, "r", seed: 1)
