@@ -8,9 +8,12 @@ with scenarios
 
 // If a test can't make a route work, send that route a request here.
 fn set_up_customer(name: Str) -> Customer {
-  (owner, spare) = (member_at(name, 3000, -4000), log_in(name))
+  (owner, spare) = (member_at(name, 3000, 4000), log_in(name))
   _ = add_bird(owner, "Spare of {name}")
-  expect train(owner, [add_bird(owner, "Flier of {name}")], "halle").status() == 201
+  team = [add_bird(owner, "Flier of {name}"), add_bird(owner, "Mate of {name}")]
+  training = train(owner, team, "hofstade").text_at("id")
+  wait(1s)
+  expect owner.get("/trainings/{training}/tracks/{team[0]}").status() == 200
   expect train(owner, [add_bird(owner, "Waiter of {name}")], "halle", "2027-03-05T10:00:00Z")
       .status()
     == 201

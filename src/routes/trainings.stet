@@ -10,11 +10,13 @@ import /src/release { Release }
 import /src/state { State, database, max_birds_per_loft }
 import ./booking
 import ./reports { Report, Summary }
+import ./tracks { TrackView }
 
 pub fn add_routes(edit router: http.Router<Text>) {
   router.write("POST /trainings", plan)
   router.read("GET /trainings", list)
   router.read("GET /trainings/:id", show)
+  router.read("GET /trainings/:id/tracks/:bird", show_track)
   router.write("DELETE /trainings/:id", cancel)
 }
 
@@ -78,6 +80,13 @@ fn show(caller: SignedIn<Text>, request: Request, id: Str) -> Report {
   now = Clock.now()
   database.read(request, state => {
     reports.report(state, caller.id, id, own_training(state, caller.id, id), now)
+  })
+}
+
+fn show_track(caller: SignedIn<Text>, request: Request, id: Str, bird: Str) -> TrackView {
+  now = Clock.now()
+  database.read(request, state => {
+    tracks.view(state, caller.id, id, own_training(state, caller.id, id), bird, now)
   })
 }
 

@@ -30,6 +30,42 @@ test "a training flight teaches its birds the landmarks on the way, once they're
   })
 }
 
+test "a track grows as its bird flies, and ends at the loft" {
+  with_server(() => {
+    ann = member_at("ann", 1000, 2000)
+    (blue, red) = (add_bird(ann, "Blauwe"), add_bird(ann, "Rode"))
+    path = "/trainings/{train(ann, [blue, red], "halle", tuesday).text_at("id")}"
+    expect ann.get("{path}/tracks/{blue}").status() == 404
+
+    wait(day + 70 * minute + 30s)
+    so_far = ann.get("{path}/tracks/{blue}")
+    expect so_far.int_at("fixes.size") == 11
+      and so_far.text_at("fixes.10.at") == "2027-03-02T10:10:00.000Z"
+    expect so_far.int_at("fixes.0.north") == -32_500 and so_far.int_at("fixes.1.flock_size") == 2
+
+    wait(hour)
+    winner = ann.get(path)
+    whole = ann.get("{path}/tracks/{winner.text_at("birds.0.bird_id")}")
+    last = "fixes.{whole.int_at("fixes.size") - 1}"
+    expect whole.int_at("{last}.east") == 1000 and whole.int_at("{last}.north") == 2000
+    expect whole.text_at("{last}.at") == winner.text_at("birds.0.arrived_at")
+  })
+}
+
+test "a bird recognizes a site on its second visit, and not on its first" {
+  with_server(() => {
+    ann = member_at("ann", 0, 0)
+    blue = add_bird(ann, "Blauwe")
+    first = train(ann, [blue], "halle").text_at("id")
+    wait(4 * day)
+    second = train(ann, [blue], "halle").text_at("id")
+    wait(2 * hour)
+
+    expect not ann.get("/trainings/{first}/tracks/{blue}").contains("recognized")
+    expect ann.get("/trainings/{second}/tracks/{blue}").text_at("fixes.0.recognized") == "halle"
+  })
+}
+
 test "a bird can't be sent off or retired while it's booked, away or resting" {
   with_server(() => {
     ann = member_at("ann", 0, 0)

@@ -1,0 +1,49 @@
+// What a member is shown of one bird's flight.
+import error
+import json { Json }
+import /src/geography { Coordinate }
+import /src/landmark { Landmark }
+import /src/release { Entry, Release }
+import /src/sheet
+import /src/state { State }
+
+pub data Racer { bird_id: Text, bird: Text, loft: Text }
+
+pub data FixView {
+  at: Moment,
+  east: Coordinate,
+  north: Coordinate,
+  flock_size: Int,
+  following: Racer?,
+  recognized: Landmark?,
+}
+
+pub data TrackView is Json { racer: Racer, fixes: List<FixView> }
+
+// The track so far. Only the bird's owner sees what it recognized, as that comes of its training.
+pub fn view(
+  state: State,
+  viewer: Str,
+  id: Str,
+  release: Release,
+  bird_id: Str,
+  now: Moment,
+) -> TrackView {
+  flights = error.found(release.outcome).flights
+  entry = error.found(flights.first_where(flight => flight.entry.bird_id == bird_id)).entry
+  track = state.tracks.get((id, bird_id)) else panic("a track is saved with its outcome")
+  fixes = sheet.track_at(track, (now - release.at).ms()).map(fix => FixView {
+    at: release.at + Duration.from_ms(fix.ms),
+    east: fix.position.east,
+    north: fix.position.north,
+    flock_size: fix.flock_size,
+    following: fix.following.map(leader => racer(flights[leader].entry)),
+    recognized: if entry.owner == viewer { fix.recognized } else { none },
+  })
+
+  TrackView { racer: racer(entry), fixes }
+}
+
+fn racer(entry: Entry) -> Racer {
+  Racer { bird_id: entry.bird_id, bird: entry.bird_name, loft: entry.loft_name }
+}
