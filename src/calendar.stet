@@ -9,6 +9,9 @@ pub type Season = Int where 1970 <= it <= 9998
 
 pub data Fixture { day: Date, site: Landmark, at: Moment }
 
+// The id of its release, which is its date.
+pub fn Fixture.id(self) -> Text { "{@day}" }
+
 const release_time = TimeOfDay { hour: 9, minute: 0, second: 0, ms: 0 }
 const belgium = tzdata.load("Europe/Brussels") else panic("it's in the database")
 

@@ -15,6 +15,7 @@ import ./routes/accounts
 import ./routes/birds
 import ./routes/landmarks
 import ./routes/lofts
+import ./routes/races
 import ./routes/trainings
 import ./state { database }
 
@@ -23,6 +24,7 @@ fn add_routes(edit router: http.Router<Text>) {
   birds.add_routes(edit router)
   landmarks.add_routes(edit router)
   lofts.add_routes(edit router)
+  races.add_routes(edit router)
   trainings.add_routes(edit router)
   liberation.add_job(edit router)
   router.health("/healthz", () => true)

@@ -2,7 +2,7 @@
 import server/access_test { Customer }
 import server/request_search
 import server/scenarios { day, wait }
-import ./scenes { add_bird, log_in, member_at, sign_up, train, with_server }
+import ./scenes { add_bird, enter, first_race, log_in, member_at, sign_up, train, with_server }
 
 with scenarios
 
@@ -17,6 +17,10 @@ fn set_up_customer(name: Str) -> Customer {
   expect train(owner, [add_bird(owner, "Waiter of {name}")], "halle", "2027-03-05T10:00:00Z")
       .status()
     == 201
+  racer = add_bird(owner, "Racer of {name}")
+  expect enter(owner, first_race, racer).status() == 201
+  expect owner.delete("{first_race}/entries/{racer}").status() == 204
+  expect enter(owner, first_race, racer).status() == 201
   Customer { people: [owner], leavers: [(spare, spare.new_request("POST", "/logout", ""))] }
 }
 

@@ -1,7 +1,8 @@
 // Steps for the tests that run the real server on a simulated network, disk and clock. Each scene
 // starts on Monday 2027-03-01, just after 09:00 UTC.
 import json
-import server/scenarios { Reply, TestClient, anonymous, as_user }
+import time
+import server/scenarios { Reply, TestClient, anonymous, as_user, wait }
 import ./main
 
 pub fn with_server(scene: fn()) { scenarios.run(main.main, scene) }
@@ -40,3 +41,16 @@ pub fn train(member: TestClient, birds: List<Text>, site: Str, release_at: Str? 
 }
 
 data TrainingPlan is json.Json { birds: List<Text>, site: Text, release_at: Text? }
+
+pub const first_race = "/races/2027-03-07"
+pub const second_race = "/races/2027-03-14"
+
+pub fn enter(member: TestClient, race: Str, bird: Str) -> Reply {
+  member.post("{race}/entries", json.object().put("bird", bird).finish())
+}
+
+// Waits until a second after the first race's release, or that much earlier.
+pub fn wait_for_first_race(early_by: Duration = 0s) {
+  release = time.parse("2027-03-07T08:00:01Z") else panic("it's a time")
+  wait(release - early_by - Clock.now())
+}

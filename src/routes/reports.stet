@@ -34,13 +34,15 @@ pub data Report is Json {
 
 pub data Summary is Json { id: Text, site: Landmark, release_at: Moment, stage: Stage }
 
-pub fn summary(id: Str, release: Release, now: Moment) -> Summary {
+pub fn summary(state: State, id: Str, release: Release, now: Moment) -> Summary {
   stage: Stage = if release.outcome is some(outcome) {
     if sheet.is_final(outcome.flights, (now - release.at).ms()) { :finished } else { :flying }
   } else if now < release.at {
     :planned
+  } else if state.releases.has(id) {
+    :flying  // It's about to be flown.
   } else {
-    :flying
+    :finished  // It's a race that nobody entered.
   }
 
   Summary { id, site: release.site, release_at: release.at, stage }
@@ -48,7 +50,7 @@ pub fn summary(id: Str, release: Release, now: Moment) -> Summary {
 
 // Until the birds are released, a member sees only their own.
 pub fn report(state: State, viewer: Str, id: Str, release: Release, now: Moment) -> Report {
-  Summary { site, release_at, stage, .. } = summary(id, release, now)
+  Summary { site, release_at, stage, .. } = summary(state, id, release, now)
   birds = if release.outcome is some(outcome) {
     sheet.lines_at(outcome.flights, (now - release_at).ms())
       .map(line => line_view(line, release_at))

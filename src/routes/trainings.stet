@@ -71,7 +71,11 @@ fn list(caller: SignedIn<Text>, request: Request, wanted: Wanted) -> TrainingLis
   now = Clock.now()
   database.read(request, state => {
     rows = state.releases.all_with_key(it => it.trainer, caller.id).reversed()
-    page = rows.page(wanted.from, wanted.limit, (id, release) => reports.summary(id, release, now))
+    page = rows.page(
+      wanted.from,
+      wanted.limit,
+      (id, release) => reports.summary(state, id, release, now),
+    )
     TrainingList { trainings: page.items, next: page.next }
   })
 }

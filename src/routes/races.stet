@@ -1,0 +1,106 @@
+// The club's races: the program, entries and results.
+import error
+import json { Json }
+import time { Date }
+import server/http { Created, Reply, Request, Response, SignedIn }
+import server/verbs { Verbs }
+import /src/bird { Booking }
+import /src/calendar { Fixture, Season }
+import /src/release { Release }
+import /src/state { State, database }
+import ./booking
+import ./reports { Report, Summary }
+import ./tracks { TrackView }
+
+const max_entries_per_loft = 10
+
+pub fn add_routes(edit router: http.Router<Text>) {
+  router.read("GET /races", list)
+  router.read("GET /races/next", show_next)
+  router.read("GET /races/:day", show)
+  router.read("GET /races/:day/tracks/:bird", show_track)
+  router.write("POST /races/:day/entries", add_entry)
+  router.write("DELETE /races/:day/entries/:bird", withdraw)
+}
+
+// A race is saved with its first entry. Until then it's only in the calendar.
+fn race_of(state: State, fixture: Fixture) -> Release {
+  state.releases.get(fixture.id()) else Release { kind: :race, site: fixture.site, at: fixture.at }
+}
+
+fn fixture_on(day: Date) -> Fixture { error.found(calendar.fixture_on(day)) }
+
+data Wanted is http.Query { season: Season? = none }
+data Program is Json { season: Season, races: List<Summary> }
+
+fn list(_: SignedIn<Text>, request: Request, wanted: Wanted) -> Program {
+  now = Clock.now()
+  season = wanted.season else calendar.season_at(now)
+  database.read(request, state => {
+    races = calendar.fixtures_of(season).map(fixture => {
+      reports.summary(state, fixture.id(), race_of(state, fixture), now)
+    })
+
+    Program { season, races }
+  })
+}
+
+fn report(state: State, viewer: Str, fixture: Fixture, now: Moment) -> Report {
+  reports.report(state, viewer, fixture.id(), race_of(state, fixture), now)
+}
+
+fn show_next(caller: SignedIn<Text>, request: Request) -> Report {
+  now = Clock.now()
+  database.read(request, state => report(state, caller.id, calendar.next_fixture(now), now))
+}
+
+fn show(caller: SignedIn<Text>, request: Request, day: Date) -> Report {
+  (fixture, now) = (fixture_on(day), Clock.now())
+  database.read(request, state => report(state, caller.id, fixture, now))
+}
+
+fn show_track(caller: SignedIn<Text>, request: Request, day: Date, bird: Str) -> TrackView {
+  (fixture, now) = (fixture_on(day), Clock.now())
+  database.read(request, state => {
+    tracks.view(state, caller.id, fixture.id(), race_of(state, fixture), bird, now)
+  })
+}
+
+data NewEntry is Json { bird: Text }
+
+fn add_entry(caller: SignedIn<Text>, request: Request, day: Date, new: NewEntry) -> Response {
+  fixture = fixture_on(day)
+  database.write(request, caller, (state, tx) => {
+    (id, race) = (fixture.id(), race_of(state, fixture))
+
+    // A race can have an outcome before its time if the machine's clock has been set back.
+    if race.at <= tx.now or race.outcome is not none {
+      fail error.conflict("The birds have been released.", code: "released")
+    }
+
+    if calendar.next_fixture(tx.now).day != day {
+      fail error.conflict("Only the next race is open for entries.", code: "not_open")
+    }
+
+    booking.book(edit state, tx, new.bird, Booking { release: id, at: race.at })
+    own_birds = state.birds.all().under(tx.user_id).values()
+    if own_birds.count(bird => bird.booking?.release == id) > max_entries_per_loft {
+      fail error.conflict("Your loft has entered all the birds that it may.", code: "team_full")
+    }
+
+    if not state.releases.has(id) { state.releases.insert(id, race) }
+    Created(report(state, tx.user_id, fixture, tx.now)).respond()
+  })
+}
+
+fn withdraw(caller: SignedIn<Text>, request: Request, day: Date, bird: Str) -> Response {
+  fixture = fixture_on(day)
+  database.write(request, caller, (state, tx) => {
+    if race_of(state, fixture).at <= tx.now {
+      fail error.conflict("The birds have been released.", code: "released")
+    }
+
+    booking.withdraw(edit state, tx, bird, fixture.id())
+    http.empty(204)
+  })
+}

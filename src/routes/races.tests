@@ -1,0 +1,124 @@
+import tasks
+import server/scenarios { day, hour, minute, wait }
+import /src/scenes {
+  add_bird, enter, first_race, member_at, second_race, status_of, train, wait_for_first_race,
+  with_server,
+}
+
+with scenarios
+
+test "the program lists the winter's races, and only the next takes entries" {
+  with_server(() => {
+    ann = member_at("ann", 0, 0)
+    program = ann.get("/races")
+    expect program.int_at("season") == 2026 and program.int_at("races.size") == 17
+    expect program.text_at("races.12.stage") == "finished"
+      and program.text_at("races.13.stage") == "planned"
+    expect ann.get("/races?season=2027").text_at("races.0.id") == "2027-12-05"
+    expect ann.get("/races/next").text_at("id") == "2027-03-07"
+
+    blue = add_bird(ann, "Blauwe")
+    expect enter(ann, "/races/2027-02-28", blue).text_at("error") == "released"
+    expect enter(ann, second_race, blue).text_at("error") == "not_open"
+    expect enter(ann, "/races/2027-03-06", blue).status() == 404
+    expect enter(ann, first_race, blue).status() == 201
+  })
+}
+
+test "entries are secret until the release, and can be withdrawn until then" {
+  with_server(() => {
+    (ann, bo) = (member_at("ann", 0, 0), member_at("bo", 5000, 0))
+    (blue, red) = (add_bird(ann, "Blauwe"), add_bird(ann, "Rode"))
+    for bird in [blue, red] { expect enter(ann, first_race, bird).status() == 201 }
+    expect ann.get(first_race).int_at("birds.size") == 2
+      and bo.get(first_race).int_at("birds.size") == 0
+
+    expect enter(bo, first_race, blue).status() == 404
+    expect bo.delete("{first_race}/entries/{red}").status() == 404
+    expect ann.delete("{second_race}/entries/{red}").status() == 404
+    expect ann.delete("{first_race}/entries/{red}").status() == 204
+      and status_of(ann, red) == "ready"
+
+    wait_for_first_race()
+    expect ann.delete("{first_race}/entries/{blue}").text_at("error") == "released"
+    expect enter(ann, first_race, red).text_at("error") == "released"
+    race = bo.get(first_race)
+    expect race.int_at("birds.size") == 1 and race.text_at("birds.0.status") == "flying"
+  })
+}
+
+test "a bird that's away or resting can't be entered in another race" {
+  with_server(() => {
+    ann = member_at("ann", 0, 0)
+    blue = add_bird(ann, "Blauwe")
+    expect enter(ann, first_race, blue).status() == 201
+    expect enter(ann, first_race, blue).text_at("error") == "bird_booked"
+
+    wait_for_first_race()
+    expect enter(ann, second_race, blue).text_at("error") == "bird_away"
+    wait(2 * day + minute)
+    expect enter(ann, second_race, blue).text_at("error") == "bird_resting"
+    wait(4 * day + 20 * hour)
+    expect enter(ann, second_race, blue).status() == 201
+  })
+}
+
+test "a loft enters at most 10 birds, even if it sends them all at once" {
+  with_server(() => {
+    ann = member_at("ann", 0, 0)
+    birds = List.filled_by(11, i => add_bird(ann, "Bird {i}"))
+    for bird in birds[2..] { expect enter(ann, first_race, bird).status() == 201 }
+
+    statuses =
+      simulate(only: [], () => tasks.map_index(2, i => enter(ann, first_race, birds[i]).status()))
+    expect statuses.sorted() == [201, 409] and ann.get(first_race).int_at("birds.size") == 10
+  })
+}
+
+test "when a bird is entered and sent training at once, only one succeeds" {
+  with_server(() => {
+    ann = member_at("ann", 0, 0)
+    blue = add_bird(ann, "Blauwe")
+    statuses = simulate(only: [], () => tasks.map_index(2, i => {
+      if i == 0 {
+        enter(ann, first_race, blue).status()
+      } else {
+        train(ann, [blue], "halle").status()
+      }
+    }))
+
+    expect statuses.sorted() == [201, 409]
+  })
+}
+
+test "members return to arrival times, tracks and a ranking by speed" {
+  with_server(() => {
+    (ann, bo) = (member_at("ann", -10_000, -15_000), member_at("bo", 10_000, 15_000))
+    birds = List.filled_by(6, i => add_bird(if i < 3 { ann } else { bo }, "Bird {i}"))
+    expect train(ann, copy birds[..3], "quievrain").status() == 201
+    expect train(bo, copy birds[3..], "quievrain").status() == 201
+    wait_for_first_race(early_by: hour)
+    for i, bird in birds {
+      expect enter(if i < 3 { ann } else { bo }, first_race, bird).status() == 201
+    }
+
+    wait(4 * hour)
+    race = bo.get(first_race)
+    expect race.text_at("stage") == "finished" and race.int_at("birds.size") == 6
+    for i in 0..6 {
+      is_anns = race.text_at("birds.{i}.loft") == "Loft of ann"
+      expect race.int_at("birds.{i}.distance_m") == if is_anns { 71_088 } else { 106_984 }
+      expect race.int_at("birds.{i}.place") == i + 1
+    }
+
+    for i in 1..6 {
+      expect race.int_at("birds.{i - 1}.distance_m") * race.int_at("birds.{i}.time_ms")
+        > race.int_at("birds.{i}.distance_m") * race.int_at("birds.{i - 1}.time_ms")
+    }
+
+    (own, rivals) =
+      (ann.get("{first_race}/tracks/{birds[0]}"), bo.get("{first_race}/tracks/{birds[0]}"))
+    expect own.int_at("fixes.size") == rivals.int_at("fixes.size")
+    expect own.contains("recognized") and not rivals.contains("recognized")
+  })
+}
