@@ -16,6 +16,7 @@ import ./routes/birds
 import ./routes/landmarks
 import ./routes/lofts
 import ./routes/races
+import ./routes/standings
 import ./routes/trainings
 import ./state { database }
 
@@ -25,6 +26,7 @@ fn add_routes(edit router: http.Router<Text>) {
   landmarks.add_routes(edit router)
   lofts.add_routes(edit router)
   races.add_routes(edit router)
+  standings.add_routes(edit router)
   trainings.add_routes(edit router)
   liberation.add_job(edit router)
   router.health("/healthz", () => true)
