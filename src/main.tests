@@ -1,8 +1,12 @@
 // Tests of the whole server. The first two find each route by themselves.
+import tasks
 import server/access_test { Customer }
 import server/request_search
-import server/scenarios { day, wait }
-import ./scenes { add_bird, enter, first_race, log_in, member_at, sign_up, train, with_server }
+import server/scenarios { day, hour, power_loss, start, wait }
+import ./scenes {
+  add_bird, enter, first_race, log_in, member_at, sign_up, status_of, train, wait_for_first_race,
+  with_server,
+}
 
 with scenarios
 
@@ -26,13 +30,94 @@ fn set_up_customer(name: Str) -> Customer {
 
 test "each route keeps members apart" {
   set_time_limit(5m)
-  access_test.run(with_server, set_up_customer, [:shared_reply("GET /lofts")])
+  access_test.run(with_server, set_up_customer, [
+    :shared_reply("GET /lofts"),
+    // Every member may see a race's tracks, and races.tests checks what a rival is shown.
+    :untested("GET /races/:day/tracks/:bird"),
+  ])
 }
 
 // This sends thousands of generated requests, and fails if one breaks a rule in state.stet, causes
 // a panic or gets a 500.
 test "no sequence of requests breaks a rule" (seed: request_search.Seed) {
   request_search.run(with_server, seed, set_up_customer)
+}
+
+// server/two_worlds would do this for every route, but it tries each pair of the landmarks' words
+// and numbers in the paths of tracks, which takes many minutes.
+test "nobody else can tell what Ann has planned" {
+  with_server(() => {
+    (ann, bo) = (member_at("ann", 0, 0), member_at("bo", 0, 0))
+    paths: List<Text> = [
+      "/lofts",
+      "/birds",
+      "/trainings",
+      "/races",
+      "/races/next",
+      first_race,
+      "/standings",
+    ]
+    before = paths.map(path => bo.get(path).body)
+
+    (blue, red) = (add_bird(ann, "Blauwe"), add_bird(ann, "Rode"))
+    training = "/trainings/{train(ann, [blue], "halle").text_at("id")}"
+    expect enter(ann, first_race, red).status() == 201
+    wait(hour)
+
+    expect paths.map(path => bo.get(path).body) == before
+    for path in ["/birds/{blue}", training, "{training}/tracks/{blue}"] {
+      expect ann.get(path).status() == 200 and bo.get(path).status() == 404
+    }
+  })
+}
+
+// Each run has a different fault inside `simulate`, such as a crash, a power loss or a full disk.
+test "whatever fails, an acknowledged entry flies, and the result never changes" {
+  set_time_limit(5m)
+  with_server(() => {
+    members = [member_at("ann", 0, 0), member_at("bo", 9000, 9000)]
+    birds = members.map(member => add_bird(member, "Blauwe"))
+    wait_for_first_race(early_by: 20s)
+    replies = simulate(() => {
+      sent = tasks.map_index(2, i => enter(members[i], first_race, birds[i]))
+      wait(30s)
+      sent
+    })
+
+    wait(4 * hour)
+    race = members[0].get(first_race)
+    expect race.text_at("stage") == "finished" and race.int_at("birds.size") <= 2
+    for i, reply in replies {
+      has_flown = race.contains(birds[i])
+      if reply.end is :status(201) { expect has_flown }
+      expect (status_of(members[i], birds[i]) == "ready") == not has_flown
+      expect (members[i].get("{first_race}/tracks/{birds[i]}").status() == 200) == has_flown
+    }
+
+    power_loss()
+    start([])
+    wait(hour)
+    expect members[0].get(first_race).body == race.body
+  })
+}
+
+test "a member who leaves is out of the next race, and stays in those that were flown" {
+  with_server(() => {
+    (ann, bo, cy) = (member_at("ann", 0, 0), member_at("bo", 9000, 0), member_at("cy", 0, 9000))
+    for member in [ann, bo] {
+      expect enter(member, first_race, add_bird(member, "Blauwe")).status() == 201
+    }
+
+    expect ann.delete("/me").status() == 204
+
+    wait_for_first_race()
+    expect bo.call("DELETE", "/me", `{"password":"bo password"}`).status() == 204
+    wait(4 * hour)
+    race = cy.get(first_race)
+    expect race.int_at("birds.size") == 1 and race.text_at("birds.0.loft") == "Loft of bo"
+    expect cy.get("{first_race}/tracks/{race.text_at("birds.0.bird_id")}").status() == 200
+    expect cy.get("/lofts").int_at("lofts.size") == 1
+  })
 }
 
 test "an old session needs the password to delete the account" {
