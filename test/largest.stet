@@ -1,0 +1,126 @@
+// Runs the largest race through the built server: 200 lofts of 10 birds from Melun. A script can't
+// wait for Sunday, so this saves the entries as of a past December, along with a whole season of
+// results. The server then finds the race overdue when it starts.
+import exec
+import json { Json }
+import settings
+import tasks
+import web
+import server/rules
+import server/saved_state
+import server/saved_state_disk
+import server/store
+import /src/bird { Bird, Booking }
+import /src/breed { Build, Temper }
+import /src/calendar { Fixture }
+import /src/geography { Point }
+import /src/loft { Loft, Name }
+import /src/release { Entry, Flight, Outcome, Release }
+import /src/state { BirdIndexes, LoftIndexes, ReleaseIndexes, max_lofts }
+import /src/wind { Wind }
+
+const team_size = 10
+
+data Joined is Json { token: Text }
+data Line is Json { bird_id: Text, place: Int? }
+data Race is Json { stage: Text, birds: List<Line> }
+data Row is Json { races: Int }
+data League is Json { standings: List<Row> }
+data Fix is Json { east: Int }
+data Track is Json { fixes: List<Fix> }
+
+// The server's tables without its rules, which would refuse entries that are dated in the past.
+type Backdated {
+  lofts: store.Table<Text, Loft, store.InMemory, LoftIndexes> = store.Table(),
+  birds: store.Table<(Text, Text), Bird, store.InMemory, BirdIndexes> = store.Table(),
+  releases: store.Table<Text, Release, store.OnDisk, ReleaseIndexes> = store.Table(),
+}
+
+Backdated is store.Tables
+
+Backdated is saved_state.Stored {
+  keeps_members = true
+  fn rules(_before: Backdated, _after: Backdated, edit _tx: saved_state.Tx) {}
+}
+
+const database = saved_state.Database<Backdated>.new()
+
+fn longest_name(start: Str) -> Name { Name.of(start.pad_end(40, 'x')) else panic("it fits") }
+
+fn save_entries(race: Fixture) {
+  for i in 0..max_lofts {
+    owner = "member-{i}"
+    database.change(rules.no_caller(), (state, tx) => {
+      position = Point { east: i % 15 * 2_000 - 14_000, north: i / 15 * 2_000 - 13_000 }
+      state.lofts.insert(owner, Loft { name: longest_name("Loft {i}"), position })
+      for n in 0..team_size {
+        var bird = Bird(longest_name("Bird {n}"), Build.all[n % 3], Temper.all[i % 3])
+        if not bird.book(Booking { release: race.id(), at: race.at }, race.at) { panic("it's new") }
+        state.birds.insert((owner, tx.new_id()), bird)
+      }
+    })
+  }
+
+  database.change(rules.no_caller(), (state, _) => {
+    state.releases.insert(race.id(), Release { kind: :race, site: race.site, at: race.at })
+  })
+}
+
+fn save_results(race: Fixture) {
+  flights = List.filled_by(max_lofts * team_size, i => {
+    owner = "member-{i % max_lofts}"
+    entry = Entry { owner, loft_name: owner, bird_id: "{i}", bird_name: "{i}", meters: 90_000 + i }
+    Flight { entry, ms: 4_000_000 + i * 7_919 % 1_000_000, is_clocked: true }
+  })
+
+  outcome = Outcome { wind: Wind { from_degrees: 0, meters_per_minute: 0 }, flights }
+  database.change(rules.no_caller(), (state, _) => {
+    state.releases.insert(race.id(), Release { kind: :race, site: race.site, at: race.at, outcome })
+  })
+}
+
+fn timed<T: Json + Owned>(what: Literal, api: web.Client, path: Url) -> T {
+  began = Clock.monotonic()
+  reply = api.get_json<T>(path)
+  Log.line("{what} took {Clock.monotonic() - began}")
+  reply
+}
+
+fn main() {
+  melun = calendar.fixtures_of(2023)[3]
+  with saved_state.Store = saved_state_disk.open_in(database, "data") {
+    save_entries(melun)
+    for race in calendar.fixtures_of(2022) { save_results(race) }
+    database.close()
+  }
+
+  program = settings.program("PROGRAM") else panic("PROGRAM isn't set")
+  options = exec.Start { output: :pipe, error: :inherit, overrides: exec.any_environment() }
+  :started(server) = exec.start(program, options) else panic("the server didn't start")
+  if Exec.stream(server, :output)?.next() is none { panic("the server didn't start") }
+
+  // Signing up is a change, so it may wait while the race is flown.
+  url = settings.url("URL") else panic("URL isn't set")
+  began = Clock.monotonic()
+  var api = web.Client { site: web.site(url) }
+  token = api.post_json<Joined>("/join", `{"name":"ann","password":"a long password"}`).token
+  api.auth = web.bearer_from_secret(copy token, url)
+  while api.get_json<Race>("/races/{melun.id()}").stage != "finished" {
+    if Clock.monotonic() - began > 60s { panic("the race wasn't flown") }
+    _ = tasks.sleep(100ms)
+  }
+
+  Log.line("the race took {Clock.monotonic() - began}")
+  birds = timed<Race>("the sheet", api, "/races/{melun.id()}").birds
+  if birds.size != max_lofts * team_size or birds[0].place != 1 { panic("the sheet is wrong") }
+
+  track = timed<Track>("a track", api, "/races/{melun.id()}/tracks/{birds[birds.size - 1].bird_id}")
+  if track.fixes.size < 180 { panic("the track is too short") }
+
+  standings = timed<League>("the standings", api, "/standings?season=2022").standings
+  if standings.size != max_lofts or standings[0].races != 17 { panic("the standings are wrong") }
+
+  _ = timed<json.Tree>("the program", api, "/races?season=2022")
+  _ = timed<json.Tree>("the lofts", api, "/lofts")
+  _ = exec.stop(server, :term, 10s)
+}
