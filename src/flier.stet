@@ -2,9 +2,9 @@
 import random { Rng }
 import ./breed { Build, Temper }
 import ./flock { Flock, Intent }
-import ./geography { Point }
+import ./geography { Point, squared_meters }
 import ./landmark { Landmark, sight }
-import ./track { Fix, recognizes_only }
+import ./track { Fix, overlooks_nothing, recognizes_only }
 import ./wind { Wind }
 
 const minute_ms = 60_000
@@ -45,6 +45,7 @@ pub type Flier {
 }
   claim @track.size > 0
   claim recognizes_only(@track, @entrant.known)
+  claim overlooks_nothing(@track, @entrant.known)
 
 pub fn Flier.new(take entrant: Entrant, site: Landmark, edit rng: Rng) -> Flier {
   claim result.entrant == old entrant
@@ -73,13 +74,32 @@ fn Flier.last_fix(self) -> Fix { @track[@track.size - 1] }
 // How long it has flown.
 pub fn Flier.ms(self) -> Int { @last_fix().ms }
 
-fn Flier.sees_home(self) -> Bool { @last_fix().position.is_within(sight, @entrant.home) }
+fn Flier.sees_home(self) -> Bool {
+  claim result == (squared_meters(@track[@track.size - 1].position, @entrant.home) <= 4_000 * 4_000)
+
+  @last_fix().position.is_within(sight, @entrant.home)
+}
+
+// Whether the landmark was in its sight at one of its last 12 fixes, which are a minute apart.
+spec fn Flier.lately_passed(self, landmark: Landmark) -> Bool {
+  any at in max(@track.size - 12, 0)..@track.size { landmark.is_in_sight_of(@track[at].position) }
+}
 
 fn Flier.knows_way(self) -> Bool {
+  claim result == (@sees_home() or any landmark in @entrant.known { @lately_passed(landmark) })
+
   @sees_home() or @track.last_items(bearings_last).any(fix => fix.recognized is not none)
 }
 
 pub fn Flier.intent(self) -> Intent {
+  claim result.knows_way == @knows_way() and result.sees_home == @sees_home()
+  claim result.temper == @entrant.temper
+
+  // With its bearings it heads straight for its own loft, and without them its compass is off.
+  spec straight = @track[@track.size - 1].position.heading_to(@entrant.home)
+  spec off_by = if @knows_way() { 0.0 } else { @compass_error.clamp(-50.0, 50.0) }
+  claim identical(result.heading, straight + off_by.to_radians())
+
   knows_way = @knows_way()
   error = if knows_way {
     0.0
@@ -98,9 +118,39 @@ pub fn Flier.intent(self) -> Intent {
   }
 }
 
+// Knowing a landmark that it hasn't passed lately makes no difference to how a bird wants to fly.
+pub proof fn steers_only_by_what_it_sees(a: Flier, b: Flier) {
+  require a.track.size == b.track.size
+  require every at, fix in a.track { fix.position == b.track[at].position }
+  require Entrant { ..a.entrant, known: [] } == Entrant { ..b.entrant, known: [] }
+  require identical((a.effort, a.form, a.compass_error), (b.effort, b.form, b.compass_error))
+  require every landmark: Landmark {
+    if a.lately_passed(landmark) {
+      a.entrant.known.has(landmark) == b.entrant.known.has(landmark)
+    }
+  }
+
+  claim identical(a.intent(), b.intent())
+}
+
 // Flies the leader's course for a minute, or until this bird lands. `me` is its number in `flock`.
 pub fn Flier.advance(edit self, me: Size, flock: Flock, course: Intent, wind: Wind, edit rng: Rng) {
+  // A leader flies its own course, and a follower only one that it's willing to.
+  proved require if flock.leader == me {
+    identical(course, @intent())
+  } else {
+    @intent().will_follow(course)
+  }
+
   claim @entrant == old @entrant
+  claim @track.size == old @track.size + 1 and (old @track).is_prefix_of(@track)
+  claim @last_fix().position
+    == if @progress is :home {
+      @entrant.home
+    } else {
+      (old self).last_fix().position
+        .moved(course.heading, course.airspeed + wind.push_along(course.heading))
+    }
 
   Fix { ms, position, .. } = @last_fix()
   step = course.airspeed + wind.push_along(course.heading)

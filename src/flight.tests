@@ -1,5 +1,6 @@
-import ./breed { Build }
+import ./breed { Build, Temper }
 import ./geography { Point, clubhouse }
+import ./track { passes }
 
 const calm = Wind { from_degrees: 0, meters_per_minute: 0 }
 
@@ -77,6 +78,25 @@ test "a bird breaks away where it recognizes the way home, and not before" {
   expect flier.track[1..=at].all(fix => fix.following is not none)
   expect flier.track[at + 1].position.east > flier.track[at].position.east + 500
   expect flier.progress is :home and flier.ms() < fly_with_rivals([], seed).ms()
+}
+
+test "a bold bird leaves a flock that's drifting off its line first, and a loyal one last" {
+  seed = each(0..10)
+  guides = List.filled(3, bird(west, Landmark.all, :sprinter))
+  [bold, steady, loyal] = [Temper.bold, :steady, :loyal].map(temper => {
+    follower = Entrant { ..bird(clubhouse, Landmark.all, :stayer), temper }
+    track = fly_seeded([follower] + guides, :saint_quentin, seed)[0].track
+    track.count(fix => fix.following is not none)
+  }) else panic("there are three")
+
+  expect bold < steady < loyal
+}
+
+test "knowing landmarks that never come in sight changes nobody's flight" (seed: Int) {
+  plain = fly_seeded([bird(east, [:halle]), bird(west, [])], :mons, seed)
+  unseen = Landmark.all.filter(landmark => not plain.any(flier => passes(flier.track, landmark)))
+  learned = fly_seeded([bird(east, unseen + [:halle]), bird(west, unseen)], :mons, seed)
+  expect learned.map(flier => flier.track) == plain.map(flier => flier.track)
 }
 
 test "a release with no birds ends" { expect fly_seeded([], :melun, 0).is_empty() }

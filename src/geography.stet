@@ -12,6 +12,11 @@ pub const clubhouse = Point { east: 0, north: 0 }
 // Every loft is within this many meters of the clubhouse.
 pub const club_radius = 20_000
 
+// The square of the distance between two points, for claims.
+pub spec fn squared_meters(a: Point, b: Point) -> Int {
+  (a.east - b.east) * (a.east - b.east) + (a.north - b.north) * (a.north - b.north)
+}
+
 fn Point.squared_distance_to(self, other: Point) -> Int {
   (east, north) = (other.east - @east, other.north - @north)
   east * east + north * north

@@ -22,6 +22,15 @@ pub spec fn recognizes_only(track: [Fix], known: [Landmark]) -> Bool {
   }
 }
 
+// Whether something was recognized wherever a landmark that the bird knew was in its sight.
+pub spec fn overlooks_nothing(track: [Fix], known: [Landmark]) -> Bool {
+  every fix in track {
+    if fix.recognized is none {
+      every landmark in known { not landmark.is_in_sight_of(fix.position) }
+    }
+  }
+}
+
 // Whether a bird on this track flew past the landmark.
 pub fn passes(track: [Fix], landmark: Landmark) -> Bool {
   claim result == any fix in track { landmark.is_in_sight_of(fix.position) }

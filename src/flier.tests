@@ -1,0 +1,34 @@
+import ./geography { clubhouse }
+
+const calm = Wind { from_degrees: 0, meters_per_minute: 0 }
+
+fn released(home: Point, known: [Landmark], site: Landmark, edit rng: Rng) -> Flier {
+  Flier(Entrant { home, build: :all_rounder, temper: :steady, known: copy known }, site, edit rng)
+}
+
+fn Flier.advance_alone(edit self, edit rng: Rng) {
+  @advance(0, Flock { leader: 0 }, @intent(), calm, edit rng)
+}
+
+test "a bird heads straight home for 12 minutes after it last saw a landmark that it knows" (
+  seed: Int,
+) {
+  var rng = random.new(seed), flier = released(clubhouse, [:melun], :melun, edit rng)
+  var straight_minutes = List<Int>()
+  for minute in 0..30 {
+    intent = flier.intent()
+    expect intent.knows_way == (intent.heading == flier.last_fix().position.heading_to(clubhouse))
+    if intent.knows_way { straight_minutes.push(minute) }
+    flier.advance_alone(edit rng)
+  }
+
+  // Three minutes take it under 3,900 meters from Melun, and four over 4,900.
+  expect flier.track.find_last_where(fix => fix.recognized == :melun) == 3
+  expect straight_minutes == List.filled_by(3 + 12, minute => minute)
+}
+
+test "a bird that knows nothing gets its bearings 4,000 meters from its loft" {
+  var rng = random.new(1)
+  expect released(Point { east: 0, north: 4_000 }, [], :mechelen, edit rng).intent().knows_way
+  expect not released(Point { east: 1, north: 4_000 }, [], :mechelen, edit rng).intent().knows_way
+}
