@@ -33,6 +33,7 @@ pub Bird is store.Row, Equal
 
 pub fn Bird.new(take name: Name, build: Build, temper: Temper) -> Bird {
   claim result.known.is_empty() and result.booking is none
+  claim result.build == build and result.temper == temper
 
   Bird { name, build, temper }
 }
@@ -78,6 +79,8 @@ pub fn Bird.withdraw(edit self, now: Moment) -> Bool {
 // Records the flight that the bird was booked for.
 pub fn Bird.record_flight(edit self, track: [Fix], away_for: Duration, rest: Duration) {
   require @booking is not none, away_for >= 0s, rest >= 0s
+  claim old @booking is some(booking) and @home_at == booking.at + away_for
+  claim @rested_at == @home_at + rest and @booking is none
   claim every landmark: Landmark {
     @known.has(landmark) == ((old @known).has(landmark) or passes(track, landmark))
   }

@@ -46,9 +46,11 @@ pub type Flier {
   claim @track.size > 0
   claim recognizes_only(@track, @entrant.known)
   claim overlooks_nothing(@track, @entrant.known)
+  claim @track[0].ms == 0
+  claim if @progress is :home { @track[@track.size - 1].position == @entrant.home }
 
 pub fn Flier.new(take entrant: Entrant, site: Landmark, edit rng: Rng) -> Flier {
-  claim result.entrant == old entrant
+  claim result.entrant == old entrant and result.track[0].position == site.position()
 
   position = site.position()
   Flier {
@@ -135,6 +137,8 @@ pub proof fn steers_only_by_what_it_sees(a: Flier, b: Flier) {
 
 // Flies the leader's course for a minute, or until this bird lands. `me` is its number in `flock`.
 pub fn Flier.advance(edit self, me: Size, flock: Flock, course: Intent, wind: Wind, edit rng: Rng) {
+  require @progress is :flying
+
   // A leader flies its own course, and a follower only one that it's willing to.
   proved require if flock.leader == me {
     identical(course, @intent())
@@ -144,13 +148,25 @@ pub fn Flier.advance(edit self, me: Size, flock: Flock, course: Intent, wind: Wi
 
   claim @entrant == old @entrant
   claim @track.size == old @track.size + 1 and (old @track).is_prefix_of(@track)
-  claim @last_fix().position
-    == if @progress is :home {
-      @entrant.home
-    } else {
-      (old self).last_fix().position
-        .moved(course.heading, course.airspeed + wind.push_along(course.heading))
-    }
+
+  // It flies for a whole minute, unless it lands. Then its time is rounded up to a millisecond.
+  spec from = (old self).last_fix()
+  spec speed = course.airspeed + wind.push_along(course.heading)
+  spec to_go = F64(from.position.distance_to((old self).entrant.home))
+  claim (@progress is :home) == (to_go <= speed)
+  claim if @progress is :home {
+    (to_go / speed * 60_000.0).ceil().to_int() == @ms() - from.ms
+  } else {
+    @ms() == from.ms + 60_000 and @last_fix().position == from.position.moved(course.heading, speed)
+  }
+
+  spec minutes_flown = if to_go <= speed { to_go / speed } else { 1.0 }
+  claim identical(@effort, old @effort + minutes_flown * flock.effort_of(me))
+
+  // It gives up once it could no longer average 700 meters a minute over its own distance.
+  claim (@progress is :strayed)
+    == (@progress is not :home
+      and @track[0].position.distance_to(@entrant.home) * 60_000 <= 700 * @ms())
 
   Fix { ms, position, .. } = @last_fix()
   step = course.airspeed + wind.push_along(course.heading)
@@ -161,7 +177,7 @@ pub fn Flier.advance(edit self, me: Size, flock: Flock, course: Intent, wind: Wi
   minutes = if lands { meters_left / step } else { 1.0 }
   next = if lands { @entrant.home } else { position.moved(course.heading, step) }
   @track.push(Fix {
-    ms: ms + whole_ms(minutes),
+    ms: ms + if lands { whole_ms(minutes) } else { minute_ms },
     position: next,
     recognized: recognized_at(next, @entrant.known),
     flock_size: flock.size(),
@@ -174,6 +190,9 @@ pub fn Flier.advance(edit self, me: Size, flock: Flock, course: Intent, wind: Wi
 }
 
 fn whole_ms(minutes: F64) -> Int {
+  // No bird is credited with a shorter time than it took.
+  claim if 0.0 <= minutes <= 1.0 { minutes * 60_000.0 <= F64(result) }
+
   (minutes * F64(minute_ms)).ceil().to_int() else panic("a step takes at most a minute")
 }
 

@@ -32,3 +32,13 @@ test "a bird that knows nothing gets its bearings 4,000 meters from its loft" {
   expect released(Point { east: 0, north: 4_000 }, [], :mechelen, edit rng).intent().knows_way
   expect not released(Point { east: 1, north: 4_000 }, [], :mechelen, edit rng).intent().knows_way
 }
+
+test "a landing time is rounded up to a millisecond" {
+  // At 1,255 meters a minute, these take 47,904.38 and 47,952.19 ms, and exactly 48,000.
+  (meters, ms) = each((1_002, 47_905), (1_003, 47_953), (1_004, 48_000))
+  var rng = random.new(1)
+  var flier = released(Point { east: 0, north: meters }, [], :mechelen, edit rng)
+  flier.form = 1.0
+  flier.advance_alone(edit rng)
+  expect flier.progress is :home and flier.ms() == ms
+}

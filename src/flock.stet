@@ -32,6 +32,8 @@ pub spec fn Flock.places_of(self, bird: Size) -> Int {
 // The effort of a minute in this flock, where a minute alone is 1. The leader saves nothing, and a
 // follower saves a quarter in a pair and nearly half in a crowd.
 pub fn Flock.effort_of(self, bird: Size) -> F64 {
+  claim 0.5 <= result <= 1.0 and (bird != @leader or result == 1.0)
+
   if bird == @leader { 1.0 } else { 0.5 + 0.5 / F64(@size()) }
 }
 

@@ -46,6 +46,12 @@ test "a bird that sees its loft follows nobody" {
     == [[0], [1]]
 }
 
+test "a follower saves a quarter of its effort in a pair, and a leader nothing" {
+  pair = Flock { leader: 7, followers: [3] }
+  expect pair.effort_of(7) == 1.0 and pair.effort_of(3) == 0.75
+  expect Flock { leader: 7, followers: [1, 2, 3] }.effort_of(3) == 0.625
+}
+
 type Degrees = Int where -230 <= it <= 230
 
 test "each bird is in exactly one flock" (birds: List<(Degrees, u8, Bool)>) {

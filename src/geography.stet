@@ -23,7 +23,15 @@ fn Point.squared_distance_to(self, other: Point) -> Int {
 }
 
 // The distance in a straight line, rounded down to a whole meter.
-pub fn Point.distance_to(self, other: Point) -> Int { @squared_distance_to(other).isqrt() }
+pub fn Point.distance_to(self, other: Point) -> Int {
+  claim is_distance(result, self, other)
+
+  @squared_distance_to(other).isqrt()
+}
+
+pub spec fn is_distance(meters: Int, a: Point, b: Point) -> Bool {
+  meters >= 0 and meters * meters <= squared_meters(a, b) < (meters + 1) * (meters + 1)
+}
 
 pub fn Point.is_within(self, meters: Int, other: Point) -> Bool {
   @squared_distance_to(other) <= meters * meters

@@ -76,6 +76,8 @@ fn away_for(flier: Flier) -> Duration {
 }
 
 fn rest_after(flier: Flier) -> Duration {
+  claim flier.effort.ceil().to_int() is some(minutes) and result == 6h + 45m * minutes
+
   minutes = flier.effort.ceil().to_int() else panic("effort is at most the minutes flown")
   least_rest + rest_per_minute_of_effort * minutes
 }

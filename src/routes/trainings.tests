@@ -1,3 +1,4 @@
+import time
 import server/scenarios { day, hour, kill, minute, start, wait }
 import /src/scenes { add_bird, member_at, status_of, train, with_server }
 
@@ -27,6 +28,25 @@ test "a training flight teaches its birds the landmarks on the way, once they're
     expect home.text_at("status") == "resting" and home.contains("ready_at")
     expect home.contains("zaventem") and home.contains("mechelen") and not home.contains("halle")
     expect ann.get("/birds/{idle}").json_at("landmarks") == "[]"
+  })
+}
+
+test "a bird that flew alone rests for 6 hours, and 45 minutes for each minute that it began" {
+  with_server(() => {
+    ann = member_at("ann", 0, 0)
+    blue = add_bird(ann, "Blauwe")
+    path = "/trainings/{train(ann, [blue], each("zaventem", "mons")).text_at("id")}"
+    wait(3 * hour)
+
+    report = ann.get(path)
+    arrived_at = time.parse(report.text_at("birds.0.arrived_at")) else panic("it's a time")
+    ready_at = arrived_at + 6h + 45m * report.int_at("birds.0.time_ms").ceil_div(60_000)
+    expect ann.get("/birds/{blue}").text_at("ready_at") == "{ready_at}"
+
+    wait(ready_at - 1s - Clock.now())
+    expect train(ann, [blue], "halle").text_at("error") == "bird_resting"
+    wait(1s)
+    expect train(ann, [blue], "halle").status() == 201
   })
 }
 
