@@ -10,6 +10,9 @@ import ./wind { Wind }
 pub fn fly(entrants: [Entrant], site: Landmark, wind: Wind, edit rng: Rng) -> List<Flier> {
   claim result.size == entrants.size
   claim every i, flier in result { recognizes_only(flier.track, entrants[i].known) }
+  claim every i, flier in result {
+    flier.entrant == entrants[i] and flier.track[0].position == site.position()
+  }
 
   var fliers = List<Flier>()
   for entrant in entrants { fliers.push(Flier(entrant, site, edit rng)) }
@@ -17,12 +20,12 @@ pub fn fly(entrants: [Entrant], site: Landmark, wind: Wind, edit rng: Rng) -> Li
   // Each group is birds that are in one place. They all start together, and groups only split.
   var groups: List<List<Size>> = [List.filled_by(entrants.size, bird => bird)]
   while not groups.is_empty() {
-    invariant flies_each(fliers, entrants)
+    invariant flies_each(fliers, entrants, site)
     invariant every group in groups { has_no_repeats(group) }
 
     var still_flying = List<List<Size>>()
     for group in groups {
-      invariant flies_each(fliers, entrants)
+      invariant flies_each(fliers, entrants, site)
       invariant every other in still_flying { has_no_repeats(other) }
 
       still_flying.append(fly_minute(edit fliers, group, wind, edit rng))
@@ -34,8 +37,14 @@ pub fn fly(entrants: [Entrant], site: Landmark, wind: Wind, edit rng: Rng) -> Li
   fliers
 }
 
-spec fn flies_each(fliers: [Flier], entrants: [Entrant]) -> Bool {
-  fliers.size == entrants.size and every i, flier in fliers { flier.entrant == entrants[i] }
+spec fn flies_each(fliers: [Flier], entrants: [Entrant], site: Landmark) -> Bool {
+  fliers.size == entrants.size and every i, flier in fliers {
+    flier.entrant == entrants[i] and flier.track[0].position == site.position()
+  }
+}
+
+spec fn is_same_flight(a: Flier, b: Flier) -> Bool {
+  a.entrant == b.entrant and a.track[0] == b.track[0]
 }
 
 spec fn has_no_repeats(birds: [Size]) -> Bool {
@@ -51,7 +60,7 @@ fn fly_minute(
 ) -> List<List<Size>> {
   proved require has_no_repeats(group)
   claim fliers.size == old fliers.size
-  claim every i, flier in fliers { flier.entrant == (old fliers)[i].entrant }
+  claim every i, flier in fliers { is_same_flight(flier, (old fliers)[i]) }
   claim every birds in result { has_no_repeats(birds) }
 
   intents = group.map(bird => (bird, fliers[bird].intent()))
@@ -64,7 +73,7 @@ fn fly_minute(
   var still_flying = List<List<Size>>()
   for done, (together, course) in flocks {
     invariant fliers.size == old fliers.size
-    invariant every i, flier in fliers { flier.entrant == (old fliers)[i].entrant }
+    invariant every i, flier in fliers { is_same_flight(flier, (old fliers)[i]) }
     invariant every birds in still_flying { has_no_repeats(birds) }
     invariant every bird in 0..fliers.size {
       if flocks[..done].sum(((flock, _)) => flock.places_of(bird)) == 0 {
@@ -106,7 +115,7 @@ fn fly_flock(
   }
 
   claim fliers.size == old fliers.size
-  claim every i, flier in fliers { flier.entrant == (old fliers)[i].entrant }
+  claim every i, flier in fliers { is_same_flight(flier, (old fliers)[i]) }
   claim every i, flier in fliers {
     if together.places_of(i) == 0 { identical(flier, (old fliers)[i]) }
   }
@@ -117,7 +126,7 @@ fn fly_flock(
   prove every bird: Size { birds.count_of(bird) == together.places_of(bird) }
   for done, bird in birds {
     invariant fliers.size == old fliers.size
-    invariant every i, flier in fliers { flier.entrant == (old fliers)[i].entrant }
+    invariant every i, flier in fliers { is_same_flight(flier, (old fliers)[i]) }
     invariant every i, flier in fliers {
       if birds[..done].count_of(i) == 0 { identical(flier, (old fliers)[i]) }
     }

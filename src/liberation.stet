@@ -5,6 +5,7 @@ import server/jobs
 import ./bird { Bird }
 import ./flier { Entrant, Flier }
 import ./flight
+import ./geography { is_distance }
 import ./landmark { Landmark }
 import ./release { Entry, Flight, Outcome }
 import ./state { State, database }
@@ -31,6 +32,11 @@ pub fn add_job(edit router: http.Router<Text>) {
 
 // The birds that are booked for a release that hasn't been flown.
 pub fn entries(state: State, release_id: Str, site: Landmark) -> List<Entry> {
+  claim every entry in result { is_entered(entry, state, release_id, site) }
+  claim every j in 0..result.size {
+    every i in 0..j { key_of(result[i]) != key_of(result[j]) }
+  }
+
   state.birds
     .all_with_key(it => it.booked_for, release_id)
     .to_list()
@@ -42,6 +48,15 @@ pub fn entries(state: State, release_id: Str, site: Landmark) -> List<Entry> {
 }
 
 pub fn liberate(edit state: State, id: Str, seed: Int) {
+  claim (old state).releases.row(id) is some(planned)
+    and state.releases.row(id) is some(flown)
+    and flown.outcome is some(outcome)
+    and flown.site == planned.site
+    and flown.at == planned.at
+    and flown.kind == planned.kind
+    and every flight in outcome.flights { state.has_saved(old state, id, planned.site, flight) }
+  claim state.releases.differs_only_at((old state).releases, id)
+
   var release = state.releases.get(id) else panic("a release that's due is there")
   var rng = random.new(seed), flights = List<Flight>()
   field = entries(state, id, release.site)
@@ -49,16 +64,67 @@ pub fn liberate(edit state: State, id: Str, seed: Int) {
   fliers = flight.fly(field.map(entry => entrant(state, entry)), release.site, weather, edit rng)
 
   for i, flier in take fliers {
-    entry = field[i]
-    var bird = booked_bird(state, entry)
-    bird.record_flight(flier.track, away_for(flier), rest_after(flier))
-    state.birds.put((entry.owner, entry.bird_id), bird)
-    flights.push(Flight { entry, ms: flier.ms(), is_clocked: flier.progress is :home })
-    state.tracks.insert((id, entry.bird_id), flier.track)
+    invariant identical(state.lofts, (old state).lofts)
+      and identical(state.releases, (old state).releases)
+    invariant every later in i..field.size {
+      identical(state.birds.row(key_of(field[later])), (old state).birds.row(key_of(field[later])))
+    }
+
+    invariant flights.size == i
+    invariant every k in 0..i {
+      flights[k].entry == field[k] and state.has_saved(old state, id, release.site, flights[k])
+    }
+
+    flights.push(save_flight(edit state, id, release.site, field[i], flier))
   }
 
   release.outcome = Outcome { wind: weather, flights }
   state.releases.put(id, release)
+}
+
+spec fn key_of(entry: Entry) -> (Text, Text) { (entry.owner, entry.bird_id) }
+
+// Whether this is the entry's bird as it's stored, bound for its own loft.
+spec fn is_entrant(entrant: Entrant, state: State, entry: Entry) -> Bool {
+  state.birds.row(key_of(entry)) is some(bird)
+    and state.lofts.row(entry.owner) is some(loft)
+    and entrant.home == loft.position
+    and entrant.known == bird.known
+    and entrant.build == bird.build
+    and entrant.temper == bird.temper
+}
+
+// Whether the entry's bird is booked for this release, and its distance is that of its own loft.
+spec fn is_entered(entry: Entry, state: State, release_id: Str, site: Landmark) -> Bool {
+  state.birds.row(key_of(entry)) is some(bird)
+    and state.lofts.row(entry.owner) is some(loft)
+    and bird.booking is some(booking)
+    and booking.release == release_id
+    and is_distance(entry.meters, site.position(), loft.position)
+}
+
+fn save_flight(
+  edit state: State,
+  id: Str,
+  site: Landmark,
+  entry: Entry,
+  take flier: Flier,
+) -> Flight {
+  proved require is_entered(entry, state, id, site) and is_entrant(flier.entrant, state, entry)
+  proved require flier.track[0].position == site.position()
+  claim result.entry == entry and state.has_saved(old state, id, site, result)
+  claim state.birds.row(key_of(entry)) is some(bird)
+    and bird.rested_at == bird.home_at + rest_after(old flier)
+  claim state.birds.differs_only_at((old state).birds, key_of(entry))
+  claim state.tracks.differs_only_at((old state).tracks, (id, entry.bird_id))
+  claim (old state).tracks.row((id, entry.bird_id)) is none
+
+  var bird = booked_bird(state, entry)
+  bird.record_flight(flier.track, away_for(flier), rest_after(flier))
+  state.birds.put((entry.owner, entry.bird_id), bird)
+  flown = Flight { entry, ms: flier.ms(), is_clocked: flier.progress is :home }
+  state.tracks.insert((id, entry.bird_id), flier.track)
+  flown
 }
 
 fn booked_bird(state: State, entry: Entry) -> Bird {
@@ -66,6 +132,8 @@ fn booked_bird(state: State, entry: Entry) -> Bird {
 }
 
 fn entrant(state: State, entry: Entry) -> Entrant {
+  claim is_entrant(result, state, entry)
+
   bird = booked_bird(state, entry)
   loft = state.lofts.get(entry.owner) else panic("a bird's owner has a loft")
   Entrant { home: loft.position, build: bird.build, temper: bird.temper, known: bird.known }

@@ -1,7 +1,9 @@
 import ./bird { Booking }
+import ./breed { Build, Temper }
 import ./geography { Point }
 import ./loft { Loft }
 import ./release { Release }
+import ./track { Fix }
 
 const sunday = Moment.epoch() + 1000h
 
@@ -38,6 +40,48 @@ test "a release flies its own birds, each over its own distance" (seed: Int) {
     expect flown.is_clocked == (bird.home_at == sunday + Duration.from_ms(flown.ms))
     expect bird.rested_at > bird.home_at + 6h
     expect state.tracks.get(("race", flown.entry.bird_id))?.last()?.ms == flown.ms
+  }
+}
+
+test "each bird is flown as it was bred and trained, to its own loft" (seed: Int) {
+  homes = [
+    Point { east: -9_000, north: 0 },
+    Point { east: 0, north: 0 },
+    Point { east: 9_000, north: 0 },
+  ]
+  var state = State {}, entrants = List<Entrant>()
+  for i in 0..9 {
+    (owner, build, temper) = ("member {i / 3}", Build.all[(i + i / 3) % 3], Temper.all[i % 3])
+    state.lofts.put(owner, Loft { name: owner, position: homes[i / 3] })
+
+    // Each has been trained at a landmark of its own, on the way from Mons.
+    learned: Landmark = [
+      Landmark.mons,
+      :soignies,
+      :quenast,
+      :halle,
+      :beersel,
+      :gaasbeek,
+      :brussels,
+      :atomium,
+      :asse,
+    ][i]
+    var bird = Bird("Bird {i}", build, temper)
+    expect bird.book(Booking { release: "training", at: Moment.epoch() }, Moment.epoch())
+    bird.record_flight([Fix { ms: 0, position: learned.position() }], away_for: 1h, rest: 6h)
+    expect bird.book(Booking { release: "race", at: sunday }, sunday)
+    state.birds.insert((owner, "{i}"), bird)
+    entrants.push(Entrant { home: homes[i / 3], build, temper, known: [learned] })
+  }
+
+  state.releases.insert("race", Release { kind: :race, site: :mons, at: sunday })
+  liberate(edit state, "race", seed)
+
+  var rng = random.new(seed)
+  weather = wind.draw(edit rng)
+  expect state.releases.get("race")?.outcome?.wind == weather
+  for i, flier in flight.fly(entrants, :mons, weather, edit rng) {
+    expect state.tracks.get(("race", "{i}")) == flier.track
   }
 }
 

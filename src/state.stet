@@ -3,9 +3,11 @@ import unicode
 import server/saved_state { Tx }
 import server/store
 import ./bird { Bird }
+import ./geography { is_distance }
+import ./landmark { Landmark }
 import ./loft { Loft }
-import ./release { Release }
-import ./track { Fix, passes }
+import ./release { Entry, Flight, Release }
+import ./track { Fix, overlooks_nothing, passes, recognizes_only }
 
 pub const max_lofts = 200
 pub const max_birds_per_loft = 20
@@ -132,6 +134,17 @@ pub State is saved_state.Stored {
     })
 
     tx.guard_rule("a result never changes", flown_once and tracks_stay)
+
+    // This one is only proved, as testing it would read every track of a race again.
+    if not tx.skips_proof {
+      proved require every id: Text {
+        if before.releases.row(id)?.outcome is none
+            and releases.row(id) is some(release)
+            and release.outcome is some(outcome) {
+          every flight in outcome.flights { after.has_saved(before, id, release.site, flight) }
+        }
+      }
+    }
   }
 }
 
@@ -140,4 +153,28 @@ fn new_track(before: State, after: State, bird_id: Str, was: Bird?) -> List<Fix>
   booking = try was?.booking
   key = (booking.release, bird_id)
   if before.tracks.has(key) { none } else { after.tracks.get(key) }
+}
+
+// Whether a line of a result, its track and its bird all tell of one flight, which a change has
+// just saved.
+pub spec fn State.has_saved(self, before: State, id: Str, site: Landmark, flight: Flight) -> Bool {
+  Entry { owner, bird_id, meters, .. } = flight.entry
+  loft = before.lofts.row(owner) else return false
+  was = before.birds.row((owner, bird_id)) else return false
+  bird = @birds.row((owner, bird_id)) else return false
+  booking = was.booking else return false
+  track = @tracks.row((id, bird_id)) else return false
+  start = track.first() else return false
+  end = track.last() else return false
+
+  booking.release == id
+    and is_distance(meters, site.position(), loft.position)
+    and start.ms == 0
+    and start.position == site.position()
+    and end.ms == flight.ms
+    and (end.position == loft.position or not flight.is_clocked)
+    and bird.home_at
+      == booking.at + (if flight.is_clocked { Duration.from_ms(flight.ms) } else { 48h })
+    and recognizes_only(track, was.known)
+    and overlooks_nothing(track, was.known)
 }
