@@ -9,6 +9,7 @@ import ./geography { is_distance }
 import ./landmark { Landmark }
 import ./release { Entry, Flight, Outcome }
 import ./state { State, database }
+import ./track { passes }
 import ./wind
 
 // A bird that gives up is brought home this long after its release.
@@ -56,6 +57,7 @@ pub fn liberate(edit state: State, id: Str, seed: Int) {
     and flown.kind == planned.kind
     and every flight in outcome.flights { state.has_saved(old state, id, planned.site, flight) }
   claim state.releases.differs_only_at((old state).releases, id)
+  claim changes_only_by_flying(state, old state, id)
 
   var release = state.releases.get(id) else panic("a release that's due is there")
   var rng = random.new(seed), flights = List<Flight>()
@@ -68,6 +70,11 @@ pub fn liberate(edit state: State, id: Str, seed: Int) {
       and identical(state.releases, (old state).releases)
     invariant every later in i..field.size {
       identical(state.birds.row(key_of(field[later])), (old state).birds.row(key_of(field[later])))
+    }
+
+    invariant changes_only_by_flying(state, old state, id)
+    invariant every key: (Text, Text) {
+      if state.tracks.row(key) is none { (old state).tracks.row(key) is none }
     }
 
     invariant flights.size == i
@@ -83,6 +90,25 @@ pub fn liberate(edit state: State, id: Str, seed: Int) {
 }
 
 spec fn key_of(entry: Entry) -> (Text, Text) { (entry.owner, entry.bird_id) }
+
+// Whether this bird has flown in the release, and has learned only what it passed there.
+spec fn has_flown(after: State, before: State, id: Str, key: (Text, Text)) -> Bool {
+  was = before.birds.row(key) else return false
+  bird = after.birds.row(key) else return false
+  track = after.tracks.row((id, key.1)) else return false
+  was.booking is some(booking)
+    and booking.release == id
+    and bird.booking is none
+    and was.rested_at <= bird.rested_at
+    and before.tracks.row((id, key.1)) is none
+    and every landmark in bird.known { was.known.has(landmark) or passes(track, landmark) }
+}
+
+spec fn changes_only_by_flying(after: State, before: State, id: Str) -> Bool {
+  every key: (Text, Text) {
+    identical(after.birds.row(key), before.birds.row(key)) or has_flown(after, before, id, key)
+  }
+}
 
 // Whether this is the entry's bird as it's stored, bound for its own loft.
 spec fn is_entrant(entrant: Entrant, state: State, entry: Entry) -> Bool {
@@ -118,6 +144,7 @@ fn save_flight(
   claim state.birds.differs_only_at((old state).birds, key_of(entry))
   claim state.tracks.differs_only_at((old state).tracks, (id, entry.bird_id))
   claim (old state).tracks.row((id, entry.bird_id)) is none
+  claim has_flown(state, old state, id, key_of(entry))
 
   var bird = booked_bird(state, entry)
   bird.record_flight(flier.track, away_for(flier), rest_after(flier))

@@ -78,19 +78,21 @@ pub State is saved_state.Stored {
     State { lofts, birds, releases, tracks } = after
 
     only_own_loft = lofts.all_changes(before.lofts, (owner, _, _) => owner == tx.user_id)
-    tx.guard_rule("a member can change only their own loft", only_own_loft)
+    kept_only_own_loft = tx.keeps_rule("a member can change only their own loft", only_own_loft)
+    proved require kept_only_own_loft
 
-    lofts_stay = lofts.all_changes(before.lofts, (_, was, now) => {
-      was is none or now is none or was?.position == now?.position
-    })
+    lofts_stay = lofts.all_changes(before.lofts, (_, was, now) => was is none or now is none)
 
-    tx.guard_rule("a loft never moves", lofts_stay)
+    kept_lofts_stay = tx.keeps_rule("a loft is never moved or renamed", lofts_stay)
+    proved require kept_lofts_stay
 
     only_own_birds = birds.all_changes(before.birds, ((owner, id), was, now) => {
       owner == tx.user_id or (now is not none and new_track(before, after, id, was) is not none)
     })
 
-    tx.guard_rule("only its owner or its flight can change a bird", only_own_birds)
+    kept_only_own_birds =
+      tx.keeps_rule("only its owner or its flight can change a bird", only_own_birds)
+    proved require kept_only_own_birds
 
     booked_when_ready = birds.all_changes(before.birds, (_, was, now) => {
       now?.booking is none
@@ -118,12 +120,15 @@ pub State is saved_state.Stored {
 
     learns_by_flying = birds.all_changes(before.birds, ((_, id), was, now) => {
       bird = now else return true
-      learned = bird.known.filter(landmark => was?.known.has(landmark) != true)
-      track = new_track(before, after, id, was) else []
-      learned.all(landmark => passes(track, landmark))
+      earlier = was else return bird.known.is_empty()
+      if bird.known == earlier.known { return true }
+      track = new_track(before, after, id, was) else return false
+      bird.known.all(landmark => earlier.known.has(landmark) or passes(track, landmark))
     })
 
-    tx.guard_rule("a bird learns only landmarks that it flew past", learns_by_flying)
+    kept_learns_by_flying =
+      tx.keeps_rule("a bird learns only landmarks that it flew past", learns_by_flying)
+    proved require kept_learns_by_flying
 
     flown_once = releases.all_changes(before.releases, (_, was, now) => {
       was?.outcome is none or (now is none and was?.kind == :training(tx.user_id))
@@ -134,6 +139,59 @@ pub State is saved_state.Stored {
     })
 
     tx.guard_rule("a result never changes", flown_once and tracks_stay)
+
+    booked_for_a_release = birds.all_changes(before.birds, ((owner, _), was, now) => {
+      booking = now?.booking else return true
+      if was?.booking == booking { return true }
+      release = releases.get(booking.release) else return false
+      release.outcome is none
+        and release.at == booking.at
+        and (release.kind is :race or release.kind == :training(owner))
+    })
+
+    kept_booked_for_a_release = tx.keeps_rule(
+      "a booking is for a race or its owner's training, at its time",
+      booked_for_a_release,
+    )
+    proved require kept_booked_for_a_release
+
+    // A member who leaves takes their birds with them, wherever those are.
+    bookings_stand = birds.all_changes(before.birds, ((owner, id), was, now) => {
+      bird = was else return true
+      if now is none {
+        not lofts.has(owner) or (bird.booking is none and bird.rested_at <= tx.now)
+      } else if bird.booking is some(booking) and now?.booking is none {
+        tx.now < booking.at or new_track(before, after, id, was) is not none
+      } else {
+        true
+      }
+    })
+
+    kept_bookings_stand = tx.keeps_rule(
+      "a bird is withdrawn only in time, and retired only when it's ready",
+      bookings_stand,
+    )
+    proved require kept_bookings_stand
+
+    plans_stand = releases.all_changes(before.releases, (_, was, now) => match (was, now) {
+      (some(earlier), some(later)) =>
+        later.kind == earlier.kind and later.site == earlier.site and later.at == earlier.at
+      (some(removed), none) => removed.kind == :training(tx.user_id)
+      (none, some(added)) => added.kind is :race or added.kind == :training(tx.user_id)
+      (none, none) => true
+    })
+
+    tx.guard_rule(
+      "a plan never changes, and only its owner adds or cancels a training",
+      plans_stand,
+    )
+
+    flown_in_full = releases.all_changes(before.releases, (id, _, now) => {
+      if now is some(release) and release.outcome is none { return true }
+      birds.count_by(it => it.booked_for, id) == 0 and (now?.at else tx.now) <= tx.now
+    })
+
+    tx.guard_rule("a release isn't flown early, and leaves no bird booked for it", flown_in_full)
 
     // This one is only proved, as testing it would read every track of a race again.
     if not tx.skips_proof {

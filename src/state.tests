@@ -28,9 +28,10 @@ test "a member can change only their own loft" {
     == "a member can change only their own loft"
 }
 
-test "a loft never moves" {
-  expect broken_rule(club(), "ann", state => state.lofts.put("ann", loft_at("Ann's", 1)))
-    == "a loft never moves"
+test "a loft is never moved or renamed" {
+  changed = each(loft_at("Ann's", 1), loft_at("Anna's", 0))
+  expect broken_rule(club(), "ann", state => state.lofts.put("ann", changed))
+    == "a loft is never moved or renamed"
 }
 
 // Books Ann's bird for a release with the id "r".
@@ -72,7 +73,10 @@ test "a bird that's away, resting or booked can't be booked" {
   expect rebooked.book(Booking { release: "next", at: later }, later)
   expect broken_rule(club_with(:race), "ann", state => state.birds.put(("ann", "blue"), rebooked))
     == rule
-  expect broken_rule(club(), "ann", state => state.birds.put(("ann", "blue"), rebooked)) == ""
+  expect broken_rule(club(), "ann", state => {
+    state.releases.insert("next", Release { kind: :race, site: :halle, at: later })
+    state.birds.put(("ann", "blue"), rebooked)
+  }) == ""
 }
 
 test "a bird's rest is never cut short" {
@@ -100,6 +104,89 @@ test "a result never changes" {
   expect broken_rule(raced, "ann", state => state.tracks.remove(("r", "blue"))) == rule
   expect broken_rule(club_after(:training("ann")), "bo", state => state.releases.remove("r"))
     == rule
+}
+
+// Puts Ann's bird back as new, but booked for this release.
+fn rebook(edit state: State, release: Str, at: Moment) {
+  var bird = Bird("Blue", :stayer, :bold)
+  expect bird.book(Booking { release, at }, at)
+  state.birds.put(("ann", "blue"), bird)
+}
+
+test "a booking is for a race or its owner's training, at that release's time" {
+  (rule, at) = ("a booking is for a race or its owner's training, at its time", Moment.epoch() + 1h)
+  var before = club()
+  for (id, kind) in [
+    ("race", Kind.race),
+    ("own", Kind.training("ann")),
+    ("bo's", Kind.training("bo")),
+  ] {
+    before.releases.insert(id, Release { kind, site: :halle, at })
+  }
+
+  before.releases.insert("flown", Release { kind: :race, site: :halle, at })
+  liberate(edit before, "flown", seed: 1)
+
+  expect broken_rule(before, "ann", state => rebook(edit state, each("race", "own"), at)) == ""
+  expect broken_rule(before, "ann", state => rebook(edit state, "race", at + 1ms)) == rule
+  for id in ["bo's", "flown", "missing"] {
+    expect broken_rule(before, "ann", state => rebook(edit state, id, at)) == rule
+  }
+}
+
+test "a bird is withdrawn only before its release, and retired only when it's ready" {
+  rule = "a bird is withdrawn only in time, and retired only when it's ready"
+  for (delay, expected) in [(1ms, ""), (0ms, rule)] {
+    var before = club()
+    rebook(edit before, "r", Moment.epoch() + delay)
+    expect broken_rule(
+      before,
+      "ann",
+      state => state.birds.put(("ann", "blue"), Bird("Blue", :stayer, :bold)),
+    ) == expected
+  }
+
+  for before in [club_with(:race), club_after(:race)] {
+    expect broken_rule(before, "ann", state => state.birds.remove(("ann", "blue"))) == rule
+    expect broken_rule(before, "ann", state => {
+      state.birds.remove(("ann", "blue"))
+      state.lofts.remove("ann")
+    }) == ""
+  }
+}
+
+test "a plan never changes, and only its owner adds or cancels a training" {
+  rule = "a plan never changes, and only its owner adds or cancels a training"
+  training = Release { kind: :training("ann"), site: :halle, at: Moment.epoch() }
+  var before = club()
+  before.releases.insert("training", training)
+  before.releases.insert("race", Release { ..training, kind: :race })
+
+  for (user_id, expected) in [("ann", ""), ("bo", rule), ("", rule)] {
+    expect broken_rule(before, user_id, state => state.releases.insert("new", training)) == expected
+    expect broken_rule(before, user_id, state => state.releases.remove("training")) == expected
+  }
+
+  expect broken_rule(before, "ann", state => state.releases.remove("race")) == rule
+  for changed in [
+    Release { ..training, kind: :race },
+    Release { ..training, site: :mons },
+    Release { ..training, at: training.at + 1ms },
+  ] {
+    expect broken_rule(before, "ann", state => state.releases.put("training", changed)) == rule
+  }
+}
+
+test "a release isn't flown early, and leaves no bird booked for it" {
+  rule = "a release isn't flown early, and leaves no bird booked for it"
+  var early = club()
+  early.releases.insert("r", Release { kind: :race, site: :halle, at: Moment.epoch() + 1ms })
+  expect broken_rule(early, "", state => liberate(edit state, "r", seed: 1)) == rule
+
+  before = club_with(:training("ann"))
+  flown = club_after(:training("ann")).releases.get("r") else panic("it's there")
+  expect broken_rule(before, "ann", state => state.releases.put("r", flown)) == rule
+  expect broken_rule(before, "ann", state => state.releases.remove("r")) == rule
 }
 
 test "a removed member's rows are deleted, apart from races, and nobody else's are" {
