@@ -43,8 +43,6 @@ test "no sequence of requests breaks a rule" (seed: request_search.Seed) {
   request_search.run(with_server, seed, set_up_customer)
 }
 
-// server/two_worlds would do this for every route, but it tries each pair of the landmarks' words
-// and numbers in the paths of tracks, which takes many minutes.
 test "nobody else can tell what Ann has planned" {
   with_server(() => {
     (ann, bo) = (member_at("ann", 0, 0), member_at("bo", 0, 0))

@@ -39,10 +39,10 @@ pub fn summary(state: State, id: Str, release: Release, now: Moment) -> Summary 
     if sheet.is_final(outcome.flights, (now - release.at).ms()) { :finished } else { :flying }
   } else if now < release.at {
     :planned
-  } else if state.releases.has(id) {
+  } else if state.birds.count_by(it => it.booked_for, id) > 0 {
     :flying  // It's about to be flown.
   } else {
-    :finished  // It's a race that nobody entered.
+    :finished  // It's a race with no birds.
   }
 
   Summary { id, site: release.site, release_at: release.at, stage }
@@ -59,7 +59,9 @@ pub fn report(state: State, viewer: Str, id: Str, release: Release, now: Moment)
     own.map(entry => entry_view(entry, if stage is :planned { :booked } else { :flying }))
   }
 
-  Report { id, site, release_at, stage, wind: release.outcome?.wind, birds }
+  // A race with no birds is only flown if someone withdrew, which its wind would give away.
+  wind = if birds.is_empty() { none } else { release.outcome?.wind }
+  Report { id, site, release_at, stage, wind, birds }
 }
 
 fn entry_view(entry: Entry, status: LineStatus) -> LineView {

@@ -1,0 +1,161 @@
+// Tests that no reply depends on a secret. Each asks every route twice, with only the secret
+// changed, so they find a new route by themselves.
+//
+// server/two_worlds does this for most servers. Here it tries each pair of the landmarks' words and
+// numbers in the paths of tracks, and doesn't finish.
+import bytes { Bytes }
+import json
+import sim
+import server/scenarios { TestClient, day, fill_in_path, hour, served_routes, wait }
+import ./scenes {
+  add_bird, enter, first_race, member_at, second_race, train, wait_for_first_race, with_server,
+}
+
+with scenarios
+
+const race_days: List<Text> = ["2027-03-07", "2027-03-14"]
+const in_april = "2027-04-01T10:00:00Z"
+
+data Exchange { route: Text, request: Text, status: Int, reply: Text }
+
+// This leaves out the routes that end a session or hash a password, which only use the account.
+fn club_routes() -> List<(Text, Text)> {
+  served_routes().filter(((_, pattern)) => pattern is not "/join" | "/login" | "/logout" | "/me")
+}
+
+// Sends each route every combination of these ids. Reads go first and deletions last, so that each
+// route has something to work on.
+fn ask_everything(caller: TestClient, birds: [Text], trainings: [Text]) -> List<Exchange> {
+  var exchanges = List<Exchange>()
+  ids = birds + trainings + race_days
+  exchanges.append(ask(caller, ["GET"], ids, ""))
+  for body in bodies(birds) {
+    exchanges.append(ask(caller, ["POST", "PUT", "PATCH"], ids, body))
+  }
+
+  // A bird can't be retired until its booking has been deleted.
+  for _ in 0..2 { exchanges.append(ask(caller, ["DELETE"], ids, "")) }
+  exchanges
+}
+
+fn bodies(birds: [Text]) -> List<Text> {
+  var all: List<Text> = [`{"name":"New"}`, `{"name":"New","position":{"east":0,"north":0}}`]
+  for i, bird in birds {
+    entry = json.object().put("bird", bird).finish()
+    plan = json.object().put("birds", [bird]).put("site", "mons").put("release_at", in_april)
+
+    // A bird can only be booked once, so the two ways take turns to go first.
+    all.append(if i % 2 == 0 { [entry, plan.finish()] } else { [plan.finish(), entry] })
+  }
+
+  all
+}
+
+fn ask(caller: TestClient, methods: [Str], ids: [Text], body: Str) -> List<Exchange> {
+  var exchanges = List<Exchange>()
+  for (method, pattern) in club_routes().filter(((method, _)) => methods.has(method)) {
+    for path in fill_in_path(pattern, ids) {
+      reply = caller.call(method, path, body)
+      has_random_id = reply.status() == 201 and reply.body.starts_with(`{"id":`)
+      exchanges.push(Exchange {
+        route: "{method} {pattern}",
+        request: "{path} {body}",
+        status: reply.status(),
+        reply: if has_random_id { reply.body.replace(reply.text_at("id"), "") } else { reply.body },
+      })
+    }
+  }
+
+  exchanges
+}
+
+fn expect_same(one: [Exchange], other: [Exchange]) {
+  expect one.size == other.size
+  for i, exchange in one { expect exchange == other[i] }
+}
+
+// A route that's only ever refused hasn't been tested. If a new one is listed here, give the scene
+// what it needs, or add its body to `bodies`.
+fn always_refused(exchanges: [Exchange]) -> List<Text> {
+  club_routes()
+    .map(((method, pattern)) => "{method} {pattern}")
+    .filter(route => not exchanges.any(it => it.route == route and it.status < 300))
+}
+
+// The ids that Bo asks about, and all that he's told.
+data World is Bytes { birds: List<Text>, trainings: List<Text> = [], told: List<Exchange> = [] }
+
+// Runs the scene on a new server. Until their scenes differ, two worlds have the same ids and luck.
+fn play(scene: concurrent fn() -> World) -> World {
+  saved = sim.in_own_run(() => {
+    var world = World { birds: [] }
+    with_server(() => { world = scene() })
+    bytes.encode(world)
+  })
+
+  bytes.try_decode<World>(saved) else panic("it was just encoded")
+}
+
+// Ann and Bo have each had a bird in the first race, and Bo has flown one training and planned one.
+fn after_a_race() -> (TestClient, TestClient, World) {
+  (ann, bo) = (member_at("ann", 0, 0), member_at("bo", 5_000, 0))
+  birds = [add_bird(ann, "Blauwe")] + List.filled_by(4, i => add_bird(bo, "Rode {i}"))
+  flown = train(bo, [birds[2]], "zaventem").text_at("id")
+  planned = train(bo, [birds[3]], "mons", in_april).text_at("id")
+  expect enter(ann, first_race, birds[0]).status() == 201
+  expect enter(bo, first_race, birds[1]).status() == 201
+  wait_for_first_race()
+  wait(6 * day)
+  (ann, bo, World { birds, trainings: [flown, planned] })
+}
+
+test "no route tells Bo of Ann's birds, training or entries, or lets him change them" {
+  set_time_limit(5m)
+  busy = play(() => {
+    (ann, bo, known) = after_a_race()
+    own = ["Out", "Waiting", "Racer", "Scratched"].map(name => add_bird(ann, name))
+    trainings: List<Text> = [
+      train(ann, [known.birds[0]], "zaventem").text_at("id"),
+      train(ann, [own[0]], "melun").text_at("id"),
+      train(ann, [own[1]], "mons", in_april).text_at("id"),
+    ]
+
+    for bird in own[2..] { expect enter(ann, second_race, bird).status() == 201 }
+    expect ann.delete("{second_race}/entries/{own[3]}").status() == 204
+    wait(hour)
+
+    var world = World { birds: known.birds + own, trainings: known.trainings + trainings }
+    anns_paths: List<Text> = ["/birds", "/trainings", second_race]
+    before = anns_paths.map(path => ann.get(path).body)
+    world.told = ask_everything(bo, world.birds, world.trainings)
+    expect anns_paths.map(path => ann.get(path).body) == before
+    expect always_refused(world.told) == ["POST /loft"]
+    world
+  })
+
+  idle = play(() => {
+    (_, bo, known) = after_a_race()
+    wait(hour)
+    World { ..known, told: ask_everything(bo, busy.birds, busy.trainings) }
+  })
+
+  expect_same(busy.told, idle.told)
+}
+
+// The bird is never in the race, but it may have been entered for a while.
+fn race_with_no_birds(was_entered: Bool) -> World {
+  (ann, bo) = (member_at("ann", 0, 0), member_at("bo", 5_000, 0))
+  blue = add_bird(ann, "Blauwe")
+  if was_entered {
+    expect enter(ann, first_race, blue).status() == 201
+    expect ann.delete("{first_race}/entries/{blue}").status() == 204
+  }
+
+  wait_for_first_race()
+  World { birds: [blue], told: ask_everything(bo, [blue], []) }
+}
+
+test "an entry that was withdrawn is still secret after the release" {
+  set_time_limit(120s)
+  expect_same(play(() => race_with_no_birds(true)).told, play(() => race_with_no_birds(false)).told)
+}
