@@ -6,10 +6,12 @@
 import bytes { Bytes }
 import json
 import sim
-import server/scenarios { TestClient, day, fill_in_path, hour, served_routes, wait }
-import ./scenes {
-  add_bird, enter, first_race, member_at, second_race, train, wait_for_first_race, with_server,
+import server/scenarios {
+  TestClient, day, fill_in_path, hour, kill, minute, run_command, served_routes, start, wait,
 }
+import ./destiny
+import ./main
+import ./scenes { add_bird, enter, first_race, member_at, second_race, train, wait_for_first_race }
 
 with scenarios
 
@@ -82,14 +84,24 @@ fn always_refused(exchanges: [Exchange]) -> List<Text> {
     .filter(route => not exchanges.any(it => it.route == route and it.status < 300))
 }
 
-// The ids that Bo asks about, and all that he's told.
-data World is Bytes { birds: List<Text>, trainings: List<Text> = [], told: List<Exchange> = [] }
+// The ids that are asked about, the replies while the secret is kept, and some from after it's out.
+data World is Bytes {
+  birds: List<Text>,
+  trainings: List<Text> = [],
+  told: List<Exchange> = [],
+  ending: List<Text> = [],
+}
+
+fn run_destiny(program: Str) -> u8 {
+  destiny.fly_releases(has_other_future: program == "other") catch _ { return 1 }
+  0
+}
 
 // Runs the scene on a new server. Until their scenes differ, two worlds have the same ids and luck.
 fn play(scene: concurrent fn() -> World) -> World {
   saved = sim.in_own_run(() => {
     var world = World { birds: [] }
-    with_server(() => { world = scene() })
+    scenarios.run(main.main, other_programs: run_destiny, () => { world = scene() })
     bytes.encode(world)
   })
 
@@ -158,4 +170,44 @@ fn race_with_no_birds(was_entered: Bool) -> World {
 test "an entry that was withdrawn is still secret after the release" {
   set_time_limit(120s)
   expect_same(play(() => race_with_no_birds(true)).told, play(() => race_with_no_birds(false)).told)
+}
+
+// Returns what Ann and Bo are told while a race and a training flight are in the air, and then
+// how those end.
+fn during_flights(since_release: Duration, has_other_future: Bool) -> World {
+  (ann, bo) = (member_at("ann", -10_000, -15_000), member_at("bo", 10_000, 15_000))
+  birds: List<Text> = [add_bird(ann, "Racer"), add_bird(bo, "Rival"), add_bird(ann, "Trainee")]
+  expect train(ann, [birds[0], birds[2]], "halle").status() == 201
+  wait(4 * day)
+  expect enter(ann, first_race, birds[0]).status() == 201
+  expect enter(bo, first_race, birds[1]).status() == 201
+  training = train(ann, [birds[2]], "noyon", "2027-03-07T08:00:00Z").text_at("id")
+
+  kill()
+  wait_for_first_race()
+  wait(since_release)
+  expect run_command("", program: if has_other_future { "other" } else { "real" }).exit_code == 0
+  start([])
+  told = ask_everything(ann, birds, [training]) + ask_everything(bo, birds, [training])
+
+  wait(3 * day)
+  ending =
+    ["/birds", first_race, "/trainings/{training}", "/standings"].map(path => ann.get(path).body)
+  World { birds, told, ending: copy ending }
+}
+
+test "no route tells anyone how a flight will end" {
+  set_time_limit(5m)
+
+  // By the later time, Ann's racer is home and Bo's isn't.
+  since_release = each(10 * minute, 75 * minute)
+  real = play(() => during_flights(since_release, has_other_future: false))
+  other = play(() => during_flights(since_release, has_other_future: true))
+  expect_same(real.told, other.told)
+  for i, reply in real.ending { expect reply != other.ending[i] }
+
+  race =
+    real.told.first_where(it => it.request == "{first_race} ")?.reply else panic("it was asked")
+  expect race.contains(`"status":"flying"`)
+    and race.contains("arrived_at") == (since_release > hour)
 }
