@@ -1,14 +1,26 @@
-// Tests of the whole server. The first two find each route by themselves.
+// Tests of the whole server. The first three find each route by themselves.
 import tasks
 import server/access_test { Customer }
 import server/request_search
-import server/scenarios { day, hour, power_loss, start, wait }
+import server/scenarios { day, hour, move_clock, power_loss, start, wait }
 import ./scenes {
-  add_bird, enter, first_race, log_in, member_at, sign_up, status_of, train, wait_for_first_race,
-  with_server,
+  add_bird, enter, first_race, log_in, member_at, second_race, sign_up, status_of, train,
+  wait_for_first_race, with_server,
 }
 
 with scenarios
+
+// Starts the server, and has a member who's neither customer fly the first race. That takes a week,
+// so there's no time for it in a customer's set-up.
+fn after_first_race(scene: fn()) {
+  with_server(() => {
+    veteran = member_at("veteran", 0, 0)
+    expect enter(veteran, first_race, add_bird(veteran, "Oude")).status() == 201
+    move_clock(7 * day)
+    wait(2s)
+    scene()
+  })
+}
 
 // If a test can't make a route work, send that route a request here.
 fn set_up_customer(name: Str) -> Customer {
@@ -18,29 +30,55 @@ fn set_up_customer(name: Str) -> Customer {
   training = train(owner, team, "hofstade").text_at("id")
   wait(1s)
   expect owner.get("/trainings/{training}/tracks/{team[0]}").status() == 200
-  expect train(owner, [add_bird(owner, "Waiter of {name}")], "halle", "2027-03-05T10:00:00Z")
+  expect train(owner, [add_bird(owner, "Waiter of {name}")], "halle", "2027-03-12T10:00:00Z")
       .status()
     == 201
+  raced = owner.get(first_race).text_at("birds.0.bird_id")
+  expect owner.get("{first_race}/tracks/{raced}").status() == 200
   racer = add_bird(owner, "Racer of {name}")
-  expect enter(owner, first_race, racer).status() == 201
-  expect owner.delete("{first_race}/entries/{racer}").status() == 204
-  expect enter(owner, first_race, racer).status() == 201
+  expect enter(owner, second_race, racer).status() == 201
+  expect owner.delete("{second_race}/entries/{racer}").status() == 204
+  expect enter(owner, second_race, racer).status() == 201
   Customer { people: [owner], leavers: [(spare, spare.new_request("POST", "/logout", ""))] }
 }
 
 test "each route keeps members apart" {
   set_time_limit(5m)
-  access_test.run(with_server, set_up_customer, [
+  access_test.run(after_first_race, set_up_customer, [:shared_reply("GET /lofts")])
+}
+
+// Each customer flies a race of their own, so the second's is a week after the first's.
+fn set_up_racer(name: Str) -> Customer {
+  (owner, spare) = (member_at(name, 3000, 4000), log_in(name))
+  (race, racer) =
+    ("/races/{owner.get("/races/next").text_at("id")}", add_bird(owner, "Racer of {name}"))
+  expect enter(owner, race, racer).status() == 201
+  move_clock(7 * day)
+  wait(2s)
+  expect owner.get("{race}/tracks/{racer}").contains("Racer of {name}")
+  Customer { people: [owner], leavers: [(spare, spare.new_request("POST", "/logout", ""))] }
+}
+
+// secrets.tests checks that a rival isn't shown what a bird recognized.
+test "a race's result and tracks are for every member, and a raced bird is still private" {
+  set_time_limit(5m)
+  access_test.run(with_server, set_up_racer, [
+    :shared("GET /races/:day"),
+    :shared("GET /races/:day/tracks/:bird"),
     :shared_reply("GET /lofts"),
-    // Every member may see a race's tracks, and races.tests checks what a rival is shown.
-    :untested("GET /races/:day/tracks/:bird"),
+    :shared_reply("GET /standings"),
+    // The test above has these.
+    :untested("DELETE /me"),
+    :untested("/trainings/*"),
+    :untested("/races/:day/entries/*"),
   ])
 }
 
 // This sends thousands of generated requests, and fails if one breaks a rule in state.stet, causes
 // a panic or gets a 500.
 test "no sequence of requests breaks a rule" (seed: request_search.Seed) {
-  request_search.run(with_server, seed, set_up_customer)
+  set_time_limit(120s)
+  request_search.run(after_first_race, seed, set_up_customer)
 }
 
 test "nobody else can tell what Ann has planned" {

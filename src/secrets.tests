@@ -7,7 +7,8 @@ import bytes { Bytes }
 import json
 import sim
 import server/scenarios {
-  TestClient, day, fill_in_path, hour, kill, minute, run_command, served_routes, start, wait,
+  TestClient, anonymous, day, fill_in_path, hour, kill, minute, run_command, served_routes, start,
+  wait,
 }
 import ./destiny
 import ./main
@@ -210,4 +211,38 @@ test "no route tells anyone how a flight will end" {
     real.told.first_where(it => it.request == "{first_race} ")?.reply else panic("it was asked")
   expect race.contains(`"status":"flying"`)
     and race.contains("arrived_at") == (since_release > hour)
+}
+
+// One of Ann's birds trains north of her loft, and then Blauwe races alone. It can only recognize
+// Mechelen, where it sees its loft anyway, so it flies the same track in both worlds.
+fn race_after_training(learns_mechelen: Bool) -> World {
+  (ann, bo) = (member_at("ann", 0, 0), member_at("bo", 5_000, 0))
+  (blue, red) = (add_bird(ann, "Blauwe"), add_bird(ann, "Rode"))
+  expect train(ann, [if learns_mechelen { blue } else { red }], "duffel").status() == 201
+  wait(day)
+  expect enter(ann, first_race, blue).status() == 201
+  wait_for_first_race()
+  wait(4 * hour)
+  expect ann.get("{first_race}/tracks/{blue}").contains("recognized") == learns_mechelen
+  World { birds: [blue], told: ask_everything(bo, [blue], []) }
+}
+
+test "no route tells Bo what Ann's bird recognized in a race" {
+  set_time_limit(120s)
+  trained = play(() => race_after_training(learns_mechelen: true))
+  expect_same(trained.told, play(() => race_after_training(learns_mechelen: false)).told)
+  expect trained.told.any(it => it.route == "GET /races/:day/tracks/:bird" and it.status == 200)
+}
+
+test "a stranger is told nothing but the landmarks" {
+  set_time_limit(120s)
+  world = play(() => {
+    (_, _, known) = after_a_race()
+    World { ..known, told: ask_everything(anonymous(), known.birds, known.trainings) }
+  })
+
+  for exchange in world.told {
+    is_public = exchange.route is "GET /landmarks" | "GET /healthz"
+    expect exchange.status == if is_public { 200 } else { 401 }
+  }
 }
