@@ -81,6 +81,8 @@ pub fn Bird.record_flight(edit self, track: [Fix], away_for: Duration, rest: Dur
   require @booking is not none, away_for >= 0s, rest >= 0s
   claim old @booking is some(booking) and @home_at == booking.at + away_for
   claim @rested_at == @home_at + rest and @booking is none
+  claim @name == old @name and @build == old @build and @temper == old @temper
+  claim @known[..@known_at_release] == old @known
   claim every landmark: Landmark {
     @known.has(landmark) == ((old @known).has(landmark) or passes(track, landmark))
   }

@@ -15,6 +15,7 @@ import ./routes/accounts
 import ./routes/birds
 import ./routes/landmarks
 import ./routes/lofts
+import ./routes/privacy
 import ./routes/races
 import ./routes/standings
 import ./routes/trainings

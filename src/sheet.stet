@@ -61,7 +61,24 @@ fn clocked_by(flights: [Flight], elapsed_ms: Int) -> List<Clocking> {
 
 // Until then, a bird from a farther loft may still take a place from one that's home.
 pub fn is_final(flights: [Flight], elapsed_ms: Int) -> Bool {
+  claim result == every flight in flights { flight.ms <= elapsed_ms }
+
   flights.all(flight => flight.ms <= elapsed_ms)
+}
+
+// Whether these are the same birds, and each has either ended its flight in the same way in both,
+// or is still out in both.
+pub spec fn have_same_past(a: [Flight], b: [Flight], elapsed_ms: Int) -> Bool {
+  a.size == b.size and every i, flight in a {
+    flight == b[i]
+      or (flight.entry == b[i].entry and elapsed_ms < flight.ms and elapsed_ms < b[i].ms)
+  }
+}
+
+pub proof fn hides_endings(a: [Flight], b: [Flight], elapsed_ms: Int) {
+  require have_same_past(a, b, elapsed_ms)
+  claim lines_at(a, elapsed_ms) == lines_at(b, elapsed_ms)
+  claim is_final(a, elapsed_ms) == is_final(b, elapsed_ms)
 }
 
 pub fn track_at(track: [Fix], elapsed_ms: Int) -> List<Fix> {

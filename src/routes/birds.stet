@@ -19,7 +19,7 @@ pub fn add_routes(edit router: http.Router<Text>) {
 
 data NewBird is Json { name: Name, build: Build = :all_rounder, temper: Temper = :steady }
 
-data BirdView is Json {
+pub data BirdView is Json {
   id: Text,
   name: Text,
   build: Build,
@@ -32,7 +32,7 @@ data BirdView is Json {
 
 data BirdList is Json { birds: List<BirdView> }
 
-fn view(id: Str, bird: Bird, now: Moment) -> BirdView {
+pub fn view(id: Str, bird: Bird, now: Moment) -> BirdView {
   status = bird.status(now)
   BirdView {
     id,

@@ -3,9 +3,10 @@ import error
 import json { Json }
 import /src/geography { Coordinate }
 import /src/landmark { Landmark }
-import /src/release { Entry, Release }
+import /src/release { Entry, Flight, Release }
 import /src/sheet
 import /src/state { State }
+import /src/track { Fix }
 
 pub data Racer { bird_id: Text, bird: Text, loft: Text }
 
@@ -20,7 +21,6 @@ pub data FixView {
 
 pub data TrackView is Json { racer: Racer, fixes: List<FixView> }
 
-// The track so far. Only the bird's owner sees what it recognized, as that comes of its training.
 pub fn view(
   state: State,
   viewer: Str,
@@ -32,8 +32,22 @@ pub fn view(
   flights = error.found(release.outcome).flights
   entry = error.found(flights.first_where(flight => flight.entry.bird_id == bird_id)).entry
   track = state.tracks.get((id, bird_id)) else panic("a track is saved with its outcome")
-  fixes = sheet.track_at(track, (now - release.at).ms()).map(fix => FixView {
-    at: release.at + Duration.from_ms(fix.ms),
+  so_far(viewer, flights, entry, track, release.at, now)
+}
+
+// Only the bird's owner sees what it recognized, as that comes of its training.
+pub fn so_far(
+  viewer: Str,
+  flights: [Flight],
+  entry: Entry,
+  track: [Fix],
+  release_at: Moment,
+  now: Moment,
+) -> TrackView {
+  claim every fix in result.fixes { fix.recognized is none or viewer == entry.owner }
+
+  fixes = sheet.track_at(track, (now - release_at).ms()).map(fix => FixView {
+    at: release_at + Duration.from_ms(fix.ms),
     east: fix.position.east,
     north: fix.position.north,
     flock_size: fix.flock_size,

@@ -1,0 +1,84 @@
+// Proves that what a member is shown doesn't depend on how a flight will end. Nothing calls this.
+//
+// It covers the functions that make the replies. That the routes send nothing else, and pass these
+// the real time, is tested in secrets.tests.
+import /src/bird { Bird }
+import /src/release { Entry, Release }
+import /src/sheet { have_same_past }
+import /src/state { State }
+import /src/track { Fix }
+import ./birds
+import ./reports
+import ./standings
+import ./tracks
+
+pub data Ending { track: List<Fix>, away_for: Duration, rest: Duration }
+
+// While a bird is away, it looks the same however its flight ends. Its status is the same too, and
+// that's all that a refusal to book or retire it goes by.
+pub fn bird_hides_ending(id: Str, bird: Bird, a: Ending, b: Ending, now: Moment) -> Bool
+    fails nothing {
+  claim result
+
+  booking = bird.booking else return true
+  if min(a.away_for, b.away_for) < 0s or min(a.rest, b.rest) < 0s { return true }
+  if now >= booking.at + a.away_for or now >= booking.at + b.away_for { return true }
+
+  var one = copy bird, other = copy bird
+  one.record_flight(a.track, a.away_for, a.rest)
+  other.record_flight(b.track, b.away_for, b.rest)
+  birds.view(id, one, now) == birds.view(id, other, now)
+    and one.status(now) is :away
+    and other.status(now) is :away
+}
+
+// A release's report, and what it adds to the league, are the same whatever becomes of the birds
+// that are out.
+pub proof fn report_hides_endings(
+  state: State,
+  viewer: Str,
+  id: Str,
+  a: Release,
+  b: Release,
+  now: Moment,
+) {
+  require differ_only_in_future(a, b, now)
+  claim reports.summary(state, id, a, now) == reports.summary(state, id, b, now)
+  claim reports.report(state, viewer, id, a, now) == reports.report(state, viewer, id, b, now)
+  claim standings.final_sheet(a, now) == standings.final_sheet(b, now)
+
+  if a.outcome is some(one) and b.outcome is some(other) {
+    sheet.hides_endings(one.flights, other.flights, (now - a.at).ms())
+  }
+}
+
+spec fn differ_only_in_future(a: Release, b: Release, now: Moment) -> Bool {
+  a.site == b.site
+    and a.at == b.at
+    and a.outcome is some(one)
+    and b.outcome is some(other)
+    and one.wind == other.wind
+    and have_same_past(one.flights, other.flights, (now - a.at).ms())
+}
+
+// A track looks the same wherever its bird is yet to go, and whatever becomes of those that are
+// out.
+pub proof fn track_hides_ending(
+  viewer: Str,
+  a: Release,
+  b: Release,
+  entry: Entry,
+  one: [Fix],
+  other: [Fix],
+  now: Moment,
+) {
+  require differ_only_in_future(a, b, now)
+  require one.filter(fix => fix.ms <= (now - a.at).ms())
+    == other.filter(fix => fix.ms <= (now - a.at).ms())
+  claim if a.outcome is some(x)
+      and b.outcome is some(y)
+      and tracks.so_far(viewer, x.flights, entry, one, a.at, now) returns shown
+      and tracks.so_far(viewer, y.flights, entry, other, b.at, now) returns other_shown {
+    shown == other_shown
+  }
+}
