@@ -126,6 +126,8 @@ spec fn is_entered(entry: Entry, state: State, release_id: Str, site: Landmark) 
     and state.lofts.row(entry.owner) is some(loft)
     and bird.booking is some(booking)
     and booking.release == release_id
+    and entry.bird_name == bird.name
+    and entry.loft_name == loft.name
     and is_distance(entry.meters, site.position(), loft.position)
 }
 

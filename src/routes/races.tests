@@ -1,5 +1,5 @@
 import tasks
-import server/scenarios { day, hour, minute, wait }
+import server/scenarios { day, hour, minute, move_clock, wait }
 import /src/scenes {
   add_bird, enter, first_race, member_at, second_race, status_of, train, wait_for_first_race,
   with_server,
@@ -60,6 +60,47 @@ test "a bird that's away or resting can't be entered in another race" {
     expect enter(ann, second_race, blue).text_at("error") == "bird_resting"
     wait(4 * day + 20 * hour)
     expect enter(ann, second_race, blue).status() == 201
+  })
+}
+
+test "setting the clock back doesn't reopen a race, or have it flown again" {
+  with_server(() => {
+    ann = member_at("ann", 0, 0)
+    (blue, red) = (add_bird(ann, "Blauwe"), add_bird(ann, "Rode"))
+    expect enter(ann, first_race, blue).status() == 201
+    wait_for_first_race()
+    wait(4 * hour)
+    result = ann.get(first_race).body
+
+    move_clock(-5 * hour)
+    expect enter(ann, first_race, red).text_at("error") == "released"
+    expect ann.delete("{first_race}/entries/{blue}").status() == 404
+    expect train(ann, [blue], "halle").text_at("error") == "bird_away"
+    wait(5 * hour)
+    expect ann.get(first_race).body == result
+  })
+}
+
+test "a bird that's withdrawn as the race is released either flies or stays ready" {
+  with_server(() => {
+    (ann, bo) = (member_at("ann", 0, 0), member_at("bo", 5000, 0))
+    (blue, red) = (add_bird(ann, "Blauwe"), add_bird(bo, "Rode"))
+    expect enter(ann, first_race, blue).status() == 201
+    wait_for_first_race(early_by: 1s + each(0ms, 1ms, 3ms))
+    statuses = simulate(only: [], () => tasks.map_index(2, i => {
+      if i == 0 {
+        ann.delete("{first_race}/entries/{blue}").status()
+      } else {
+        enter(bo, first_race, red).status()
+      }
+    }))
+
+    wait(minute)
+    expect statuses[0] is 204 | 409 and statuses[1] is 201 | 409
+    for (owner, bird, flies) in [(ann, blue, statuses[0] == 409), (bo, red, statuses[1] == 201)] {
+      expect owner.get(first_race).contains(bird) == flies
+      expect status_of(owner, bird) == if flies { "away" } else { "ready" }
+    }
   })
 }
 

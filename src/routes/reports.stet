@@ -50,6 +50,19 @@ pub fn summary(state: State, id: Str, release: Release, now: Moment) -> Summary 
 
 // Until the birds are released, a member sees only their own.
 pub fn report(state: State, viewer: Str, id: Str, release: Release, now: Moment) -> Report {
+  claim if release.outcome is none {
+    every line in result.birds {
+      state.birds.row((viewer, line.bird_id)) is some(bird) and line.bird == bird.name
+    }
+  }
+
+  // After that, it's the sheet, line for line.
+  claim if release.outcome is some(outcome)
+      and sheet.lines_at(outcome.flights, (now - release.at).ms()) returns lines {
+    result.birds.size == lines.size
+      and every i, line in lines { shows(result.birds[i], line, release.at) }
+  }
+
   Summary { site, release_at, stage, .. } = summary(state, id, release, now)
   birds = if release.outcome is some(outcome) {
     sheet.lines_at(outcome.flights, (now - release_at).ms())
@@ -62,6 +75,22 @@ pub fn report(state: State, viewer: Str, id: Str, release: Release, now: Moment)
   // A race with no birds is only flown if someone withdrew, which its wind would give away.
   wind = if birds.is_empty() { none } else { release.outcome?.wind }
   Report { id, site, release_at, stage, wind, birds }
+}
+
+spec fn shows(view: LineView, line: Line, release_at: Moment) -> Bool {
+  view.bird_id == line.entry.bird_id
+    and view.bird == line.entry.bird_name
+    and view.loft == line.entry.loft_name
+    and view.distance_m == line.entry.meters
+    and match line.mark {
+      :out => view.status is :flying and view.place is none and view.time_ms is none
+      :strayed => view.status is :strayed and view.place is none and view.time_ms is none
+      :clocked(clocking, place) => view.status is :home
+        and view.place == place
+        and view.time_ms == clocking.ms
+        and view.arrived_at == release_at + Duration.from_ms(clocking.ms)
+        and view.meters_per_minute == clocking.speed()
+    }
 }
 
 fn entry_view(entry: Entry, status: LineStatus) -> LineView {
