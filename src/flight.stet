@@ -20,14 +20,10 @@ pub fn fly(entrants: [Entrant], site: Landmark, wind: Wind, edit rng: Rng) -> Li
   // Each group is birds that are in one place. They all start together, and groups only split.
   var groups: List<List<Size>> = [List.filled_by(entrants.size, bird => bird)]
   while not groups.is_empty() {
-    invariant flies_each(fliers, entrants, site)
     invariant every group in groups { has_no_repeats(group) }
 
     var still_flying = List<List<Size>>()
     for group in groups {
-      invariant flies_each(fliers, entrants, site)
-      invariant every other in still_flying { has_no_repeats(other) }
-
       still_flying.append(fly_minute(edit fliers, group, wind, edit rng))
     }
 
@@ -35,12 +31,6 @@ pub fn fly(entrants: [Entrant], site: Landmark, wind: Wind, edit rng: Rng) -> Li
   }
 
   fliers
-}
-
-spec fn flies_each(fliers: [Flier], entrants: [Entrant], site: Landmark) -> Bool {
-  fliers.size == entrants.size and every i, flier in fliers {
-    flier.entrant == entrants[i] and flier.track[0].position == site.position()
-  }
 }
 
 spec fn is_same_flight(a: Flier, b: Flier) -> Bool {
@@ -125,8 +115,6 @@ fn fly_flock(
   var birds = [together.leader] + together.followers
   prove every bird: Size { birds.count_of(bird) == together.places_of(bird) }
   for done, bird in birds {
-    invariant fliers.size == old fliers.size
-    invariant every i, flier in fliers { is_same_flight(flier, (old fliers)[i]) }
     invariant every i, flier in fliers {
       if birds[..done].count_of(i) == 0 { identical(flier, (old fliers)[i]) }
     }

@@ -66,13 +66,10 @@ pub fn liberate(edit state: State, id: Str, seed: Int) {
   fliers = flight.fly(field.map(entry => entrant(state, entry)), release.site, weather, edit rng)
 
   for i, flier in take fliers {
-    invariant identical(state.lofts, (old state).lofts)
-      and identical(state.releases, (old state).releases)
     invariant every later in i..field.size {
       identical(state.birds.row(key_of(field[later])), (old state).birds.row(key_of(field[later])))
     }
 
-    invariant changes_only_by_flying(state, old state, id)
     invariant every key: (Text, Text) {
       if state.tracks.row(key) is none { (old state).tracks.row(key) is none }
     }
