@@ -61,6 +61,8 @@ fn fly_minute(
 
   flocks = flock.regroup(intents)
   var still_flying = List<List<Size>>()
+
+  // The proof shows that no bird moves between stating its intent and joining its flock.
   for done, (together, course) in flocks {
     invariant fliers.size == old fliers.size
     invariant every i, flier in fliers { is_same_flight(flier, (old fliers)[i]) }

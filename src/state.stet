@@ -82,7 +82,6 @@ pub State is saved_state.Stored {
     proved require kept_only_own_loft
 
     lofts_stay = lofts.all_changes(before.lofts, (_, was, now) => was is none or now is none)
-
     kept_lofts_stay = tx.keeps_rule("a loft is never moved or renamed", lofts_stay)
     proved require kept_lofts_stay
 
