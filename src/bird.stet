@@ -40,6 +40,7 @@ pub fn Bird.new(take name: Name, build: Build, temper: Temper) -> Bird {
 
 pub fn Bird.status(self, now: Moment) -> Status {
   claim (result is :ready) == (@booking is none and @home_at <= now and @rested_at <= now)
+  claim (result is :resting) == (@booking is none and @home_at <= now < @rested_at)
 
   if @booking is some(booking) {
     // The release is flown a moment after it's due, or later if the server was down.

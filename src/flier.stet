@@ -51,6 +51,7 @@ pub type Flier {
 
 pub fn Flier.new(take entrant: Entrant, site: Landmark, edit rng: Rng) -> Flier {
   claim result.entrant == old entrant and result.track[0].position == site.position()
+  claim result.track.size == 1 and result.effort == 0.0 and result.progress is :flying
 
   position = site.position()
   Flier {

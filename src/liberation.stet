@@ -88,7 +88,7 @@ pub fn liberate(edit state: State, id: Str, seed: Int) {
 
 spec fn key_of(entry: Entry) -> (Text, Text) { (entry.owner, entry.bird_id) }
 
-// Whether this bird has flown in the release, and has learned only what it passed there.
+// Whether this bird has flown in the release, and has learned just what it passed there.
 spec fn has_flown(after: State, before: State, id: Str, key: (Text, Text)) -> Bool {
   was = before.birds.row(key) else return false
   bird = after.birds.row(key) else return false
@@ -98,7 +98,9 @@ spec fn has_flown(after: State, before: State, id: Str, key: (Text, Text)) -> Bo
     and bird.booking is none
     and was.rested_at <= bird.rested_at
     and before.tracks.row((id, key.1)) is none
-    and every landmark in bird.known { was.known.has(landmark) or passes(track, landmark) }
+    and every landmark: Landmark {
+      bird.known.has(landmark) == (was.known.has(landmark) or passes(track, landmark))
+    }
 }
 
 spec fn changes_only_by_flying(after: State, before: State, id: Str) -> Bool {
@@ -138,6 +140,7 @@ fn save_flight(
   proved require is_entered(entry, state, id, site) and is_entrant(flier.entrant, state, entry)
   proved require flier.track[0].position == site.position()
   claim result.entry == entry and state.has_saved(old state, id, site, result)
+  claim result.is_clocked == ((old flier).progress is :home)
   claim state.birds.row(key_of(entry)) is some(bird)
     and bird.rested_at == bird.home_at + rest_after(old flier)
   claim state.birds.differs_only_at((old state).birds, key_of(entry))
