@@ -33,7 +33,11 @@
 - A training flight may be at any hour and in any month, but not from a site in sight of the loft.
   If one of its birds is refused, none is booked.
 - Only a bird that's ready can be retired. Its results stay.
-- The wind and each bird's form are drawn at the release, and there's no forecast.
+- The wind and each bird's form are drawn at the release, and there's no forecast. A race with no
+  birds shows no wind, even if some were entered and withdrawn.
+- A bird looks around once a minute and as it lands, so it can miss a landmark that's only in sight
+  between two of those.
+- A flight's effort is rounded up to a whole minute before its rest is worked out.
 - A bird's new landmarks, and when it will be ready, are shown once it's home.
 - Every member can see a race's tracks, but only a bird's owner sees what it recognized.
 - A release that falls due while the server is down is flown when it starts, as of its planned time.

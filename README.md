@@ -79,24 +79,73 @@ first two rows need the token that `/join` or `/login` returns.
 
 ## What's proved, and what isn't
 
-Proved:
-- On a result sheet, a bird's place is one more than the number of birds clocked so far whose
-  distance divided by time is greater, with no rounding. The sheet has every bird once, in order of
-  place, and a bird is shown as out until its flight has ended. Measuring the distance and the time,
-  and turning the sheet into JSON, are only tested.
-- In a flight, a bird recognizes only landmarks that it knew at the release and has in sight. A new
-  bird knows none, and a flight adds exactly those that were in sight of its track. That the flight
-  is given the right bird's landmarks, and how a bird steers by them, are only tested.
-- No route or job books a bird that's away, resting or already booked, or shortens a bird's rest.
-  How long a bird is away and rests is only tested.
+The numbers are those of the rules in NOTES.md. The proofs assume that the store works as its
+authors say, and say nothing of a call that panics.
 
-Checked on every change to the data:
-- Only its owner or its own flight changes a bird, and only its owner changes a loft, which never
-  moves.
-- Each landmark that a bird learns is in sight of the track that's saved with it.
-- A result and its tracks never change.
+**Ranking (1).** Proved:
+- Whichever route or job saves a result, each bird's distance runs from the site to its own loft,
+  rounded down to a meter. Its time is the end of its saved track, which starts at the site, and
+  ends at that loft if the bird is clocked.
+- A landing time is rounded up to a millisecond. A bird gives up just when it's still out and could
+  no longer average 700 meters a minute over its own distance.
+- A bird's place is one more than the number of birds clocked so far whose distance divided by time
+  is greater, with no rounding. The sheet has every bird once, in order of place, and a bird is out
+  until its flight has ended. A report shows that sheet, line for line.
 
-Only tested: flocks, wind and tiredness, the calendar, the league's points, that members can't see
-each other's birds and plans, that replies don't give away how a flight will end, and that entries
-and results survive crashes and power failures. The largest race, of 2,000 birds from Melun, is
-flown and saved in under a second, and other writes wait meanwhile.
+Only tested: that every bird is flown until it lands or gives up, how fast it flies, the geometry
+of a step, turning a report into JSON, and the league's points.
+
+**Landmarks (2).** Proved:
+- A new bird knows none, and a flight adds exactly those that were in sight of its track. No route
+  or job teaches it any other.
+- Each bird is flown with its own saved landmarks, build and temper, toward its own loft. It
+  recognizes a landmark just when it has one in sight that it knew at the release.
+- It knows the way just when it sees its loft, or has seen such a landmark in the last 12 minutes.
+  Then it wants to head straight home, and otherwise by its compass. Knowing any other landmark
+  makes no difference to how it wants to fly.
+- A leader flies its own course. A bird that knows the way follows only a course that's within its
+  temper's angle of its own.
+
+Only tested: who leads, that a bird does follow when it may, working out headings and angles, and
+the wind.
+
+**Bookings and rest (3).** Proved:
+- No route or job books a bird that's away, resting or already booked, or shortens its rest.
+- A booking is for a race or its owner's training flight that hasn't been flown, at that release's
+  time. It can be withdrawn only before then. A bird is removed only when it's ready, or with its
+  loft.
+- A bird is away from then until the end of its saved track, or for 48 hours if it gave up. The
+  release then gives it 6 hours of rest, and 45 minutes for each minute of effort, rounded up.
+
+Only tested: that the routes accept a bird that's ready, how much effort a follower saves, the
+calendar, and the limits on lofts, birds and entries.
+
+**Privacy (4).** Proved:
+- Only its owner or its own flight changes a bird. Only its owner changes a loft, which is never
+  moved or renamed.
+- Until a release is flown, its report lists only the viewer's birds. A track shows what a bird
+  recognized only to its owner, and looking up a training flight finds only the viewer's own.
+
+Checked on every change: only its owner adds or cancels a training flight.
+
+Only tested: that each handler passes on the real caller, and that nothing else gives a member away.
+For that, a rival tries the member's ids on every route but the four for accounts. The replies have
+to be the same on two servers that differ only in the member's birds, training and entries.
+
+**Results (5).** Checked on every change: a release's site and time never change, it isn't flown
+early, and it leaves no booked bird behind. A result and its tracks never change, though a member
+who leaves takes their training flights with them.
+
+Only tested: that a release is flown when it's due, and that entries and results survive crashes,
+power failures and a clock that's set back.
+
+**Endings (6).** Proved: what's shown of a bird that's away, a report, a track, and what a race adds
+to the league are the same however the flights that are still in the air will end.
+
+Only tested: that the routes use the real time and send nothing else, even in a refusal. For that,
+the same routes have to reply alike on two servers with one past and different futures.
+
+Nothing checks whether the time that a reply takes gives away a secret.
+
+The largest race, of 2,000 birds from Melun, is flown and saved in under a second, and other writes
+wait meanwhile.
