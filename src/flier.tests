@@ -42,3 +42,16 @@ test "a landing time is rounded up to a millisecond" {
   flier.advance_alone(edit rng)
   expect flier.progress is :home and flier.ms() == ms
 }
+
+test "a bird that would land too late to average 700 meters a minute gives up" {
+  // Its 7,350 meters allow it ten and a half minutes. It's been lost for ten, and in another half
+  // it can fly 627.5 meters.
+  (meters_left, progress, ms) =
+    each((627, Progress.home, 629_977), (628, Progress.strayed, 660_000))
+  var rng = random.new(1)
+  var flier = released(Point { east: 0, north: 7_350 }, [], :mechelen, edit rng)
+  flier.form = 1.0
+  flier.track.push(Fix { ms: 600_000, position: Point { east: 0, north: 7_350 - meters_left } })
+  flier.advance_alone(edit rng)
+  expect flier.progress == progress and flier.ms() == ms
+}
