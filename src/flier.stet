@@ -48,6 +48,10 @@ pub type Flier {
   claim overlooks_nothing(@track, @entrant.known)
   claim @track[0].ms == 0
   claim if @progress is :home { @track[@track.size - 1].position == @entrant.home }
+  // Whatever its distance, a bird that's clocked has averaged at least 700 meters a minute, and one
+  // that gave up couldn't have done better.
+  claim if @progress is :home { 700 * @ms() <= @own_meters() * 60_000 }
+  claim if @progress is :strayed { 700 * @ms() >= @own_meters() * 60_000 }
 
 pub fn Flier.new(take entrant: Entrant, site: Landmark, edit rng: Rng) -> Flier {
   claim result.entrant == old entrant and result.track[0].position == site.position()
@@ -76,6 +80,9 @@ fn Flier.last_fix(self) -> Fix { @track[@track.size - 1] }
 
 // How long it has flown.
 pub fn Flier.ms(self) -> Int { @last_fix().ms }
+
+// From the release to its own loft.
+fn Flier.own_meters(self) -> Int { @track[0].position.distance_to(@entrant.home) }
 
 fn Flier.sees_home(self) -> Bool {
   claim result == (squared_meters(@track[@track.size - 1].position, @entrant.home) <= 4_000 * 4_000)

@@ -230,6 +230,7 @@ pub spec fn State.has_saved(self, before: State, id: Str, site: Landmark, flight
     and start.position == site.position()
     and end.ms == flight.ms
     and (end.position == loft.position or not flight.is_clocked)
+    and (700 * flight.ms <= meters * 60_000 or not flight.is_clocked)
     and bird.home_at
       == booking.at + (if flight.is_clocked { Duration.from_ms(flight.ms) } else { 48h })
     and recognizes_only(track, was.known)
