@@ -27,7 +27,8 @@
 - Equal speeds or points share a place, and the next is skipped, as in 1, 1, 3.
 - Places can change until a race's stage is `finished`. Only then does it count in the league.
 - A bird that's still out when it could no longer average 700 meters a minute gives up at the end of
-  that minute. It's `strayed`, has no place, and is home 48 hours after the release. Then it rests.
+  that minute, even if it passes its loft meanwhile. It's `strayed`, has no place, and is home 48
+  hours after the release. Then it rests.
 - Entries, withdrawals and cancellations close at the moment of release. Until then, a member sees
   only their own entries.
 - A training flight may be at any hour and in any month, but not from a site in sight of the loft.

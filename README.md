@@ -86,8 +86,8 @@ authors say, and say nothing of a call that panics.
 - Whichever route or job saves a result, each bird's distance runs from the site to its own loft,
   rounded down to a meter. Its time is the end of its saved track, which starts at the site, and
   ends at that loft if the bird is clocked.
-- A landing time is rounded up to a millisecond. A bird gives up just when it's still out and could
-  no longer average 700 meters a minute over its own distance.
+- A landing time is rounded up to a millisecond. No bird is clocked at under 700 meters a minute over
+  its own distance, and none gives up while it could still average that.
 - A bird's place is one more than the number of birds clocked so far whose distance divided by time
   is greater, with no rounding. The sheet has every bird once, in order of place, and a bird is out
   until its flight has ended. A report shows that sheet, line for line.

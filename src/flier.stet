@@ -2,7 +2,7 @@
 import random { Rng }
 import ./breed { Build, Temper }
 import ./flock { Flock, Intent }
-import ./geography { Point, squared_meters }
+import ./geography { Point, is_distance, squared_meters }
 import ./landmark { Landmark, sight }
 import ./track { Fix, overlooks_nothing, recognizes_only }
 import ./wind { Wind }
@@ -82,7 +82,11 @@ fn Flier.last_fix(self) -> Fix { @track[@track.size - 1] }
 pub fn Flier.ms(self) -> Int { @last_fix().ms }
 
 // From the release to its own loft.
-fn Flier.own_meters(self) -> Int { @track[0].position.distance_to(@entrant.home) }
+pub fn Flier.own_meters(self) -> Int {
+  claim is_distance(result, @track[0].position, @entrant.home)
+
+  @track[0].position.distance_to(@entrant.home)
+}
 
 fn Flier.sees_home(self) -> Bool {
   claim result == (squared_meters(@track[@track.size - 1].position, @entrant.home) <= 4_000 * 4_000)
@@ -157,31 +161,34 @@ pub fn Flier.advance(edit self, me: Size, flock: Flock, course: Intent, wind: Wi
   claim @entrant == old @entrant
   claim @track.size == old @track.size + 1 and (old @track).is_prefix_of(@track)
 
-  // It flies for a whole minute, unless it lands. Then its time is rounded up to a millisecond.
+  // It flies for a whole minute, unless it can land in time to average 700 meters a minute over its
+  // own distance. A landing is rounded up to a millisecond.
   spec from = (old self).last_fix()
   spec speed = course.airspeed + wind.push_along(course.heading)
   spec to_go = F64(from.position.distance_to((old self).entrant.home))
-  claim (@progress is :home) == (to_go <= speed)
+  spec can_land = to_go <= speed
+    and (to_go / speed * 60_000.0).ceil().to_int() is some(last_ms)
+    and 700 * (from.ms + last_ms) <= (old self).own_meters() * 60_000
+  claim (@progress is :home) == can_land
   claim if @progress is :home {
     (to_go / speed * 60_000.0).ceil().to_int() == @ms() - from.ms
   } else {
     @ms() == from.ms + 60_000 and @last_fix().position == from.position.moved(course.heading, speed)
   }
 
-  spec minutes_flown = if to_go <= speed { to_go / speed } else { 1.0 }
+  spec minutes_flown = if can_land { to_go / speed } else { 1.0 }
   claim identical(@effort, old @effort + minutes_flown * flock.effort_of(me))
 
-  // It gives up once it could no longer average 700 meters a minute over its own distance.
+  // It gives up at the end of the minute in which its time runs out.
   claim (@progress is :strayed)
-    == (@progress is not :home
-      and @track[0].position.distance_to(@entrant.home) * 60_000 <= 700 * @ms())
+    == (@progress is not :home and @own_meters() * 60_000 <= 700 * @ms())
 
   Fix { ms, position, .. } = @last_fix()
   step = course.airspeed + wind.push_along(course.heading)
   meters_left = F64(position.distance_to(@entrant.home))
 
   // A step is shorter than a bird can see, so one that lands is already flying its own course.
-  lands = meters_left <= step
+  lands = meters_left <= step and @is_in_time_at(ms + whole_ms(meters_left / step))
   minutes = if lands { meters_left / step } else { 1.0 }
   next = if lands { @entrant.home } else { position.moved(course.heading, step) }
   @track.push(Fix {
@@ -210,6 +217,6 @@ fn Flier.wander(edit self, edit rng: Rng) {
   @compass_error = compass_memory * @compass_error + noise
 }
 
-fn Flier.is_out_of_time(self) -> Bool {
-  @ms() * slowest_clocked >= @track[0].position.distance_to(@entrant.home) * minute_ms
-}
+fn Flier.is_in_time_at(self, ms: Int) -> Bool { ms * slowest_clocked <= @own_meters() * minute_ms }
+
+fn Flier.is_out_of_time(self) -> Bool { @ms() * slowest_clocked >= @own_meters() * minute_ms }

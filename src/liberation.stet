@@ -148,6 +148,7 @@ fn save_flight(
   claim (old state).tracks.row((id, entry.bird_id)) is none
   claim has_flown(state, old state, id, key_of(entry))
 
+  prove entry.meters == flier.own_meters()
   var bird = booked_bird(state, entry)
   bird.record_flight(flier.track, away_for(flier), rest_after(flier))
   state.birds.put((entry.owner, entry.bird_id), bird)
