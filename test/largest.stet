@@ -1,6 +1,7 @@
 // Runs the largest race through the built server: 200 lofts of 10 birds from Melun. A script can't
 // wait for Sunday, so this saves the entries as of a past December, along with a whole season of
-// results. The server then finds the race overdue when it starts.
+// results. The server then finds the race overdue when it starts. Each loft's other 10 birds are
+// entered for a race in the far future, where they're still a secret.
 import exec
 import json { Json }
 import settings
@@ -52,7 +53,7 @@ fn save_entries(race: Fixture) {
     owner = "member-{i}"
     database.change(rules.no_caller(), (state, tx) => {
       position = Point { east: i % 15 * 2_000 - 14_000, north: i / 15 * 2_000 - 13_000 }
-      state.lofts.insert(owner, Loft { name: longest_name("Loft {i}"), position })
+      state.lofts.put(owner, Loft { name: longest_name("Loft {i}"), position })
       for n in 0..team_size {
         var bird = Bird(longest_name("Bird {n}"), Build.all[n % 3], Temper.all[i % 3])
         if not bird.book(Booking { release: race.id(), at: race.at }, race.at) { panic("it's new") }
@@ -86,10 +87,32 @@ fn timed<T: Json + Owned>(what: Literal, api: web.Client, path: Url) -> T {
   reply
 }
 
+fn reply_time(api: web.Client, path: Url) -> Duration {
+  began = Clock.monotonic()
+  _ = api.get_json<json.Tree>(path)
+  Clock.monotonic() - began
+}
+
+// This compares the quickest of many replies, since a busy machine only makes some of them slower.
+fn check_equally_quick(api: web.Client, entered: Url, empty: Url) {
+  var with_entries = 1h, without = 1h
+  for _ in 0..300 {
+    with_entries = min(with_entries, reply_time(api, entered))
+    without = min(without, reply_time(api, empty))
+  }
+
+  Log.line("a reply took {with_entries} with secret entries, and {without} with none")
+  if with_entries > without * 3 {
+    panic("a reply's time shows how many birds rivals have entered")
+  }
+}
+
 fn main() {
   melun = calendar.fixtures_of(2023)[3]
+  to_come = calendar.fixtures_of(3000)
   with saved_state.Store = saved_state_disk.open_in(database, "data") {
     save_entries(melun)
+    save_entries(to_come[0])
     for race in calendar.fixtures_of(2022) { save_results(race) }
     database.close()
   }
@@ -122,5 +145,8 @@ fn main() {
 
   _ = timed<json.Tree>("the program", api, "/races?season=2022")
   _ = timed<json.Tree>("the lofts", api, "/lofts")
+
+  check_equally_quick(api, "/races/{to_come[0].id()}", "/races/{to_come[1].id()}")
+  check_equally_quick(api, "/races?season=3000", "/races?season=3001")
   _ = exec.stop(server, :term, 10s)
 }
