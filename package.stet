@@ -6,4 +6,6 @@ limits src/main.stet
   may read $BACKUP_SENT
   // `including` lets an operator link a subfolder to another disk, which they name in MORE_DATA.
   may edit ($DATA or data) including $MORE_DATA
+  // Listing a race's entries takes time that shows how many there are. Trainings list by owner.
+  only src/liberation, src/state, src/routes/trainings may use store.Table.all_with_key
   nobody may use saved_state.Tx.skip_proof

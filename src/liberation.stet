@@ -31,8 +31,9 @@ pub fn add_job(edit router: http.Router<Text>) {
   })
 }
 
-// The birds that are booked for a release that hasn't been flown.
-pub fn entries(state: State, release_id: Str, site: Landmark) -> List<Entry> {
+// The birds that are booked for a release that hasn't been flown. No route may call this, even to
+// pick out the caller's, since the time that it takes would tell them the size of the field.
+fn entries(state: State, release_id: Str, site: Landmark) -> List<Entry> {
   claim every entry in result { is_entered(entry, state, release_id, site) }
   claim every j in 0..result.size {
     every i in 0..j { key_of(result[i]) != key_of(result[j]) }
