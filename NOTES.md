@@ -8,6 +8,10 @@
 - **When is winter?** There's a race on each Sunday from December through March, at 09:00 in Belgium.
 - **Who may join the club?** Anyone who can reach the server, and there's no secretary who could
   remove them. So on a public address, a stranger could take the 200 places for lofts.
+- **Do a few microseconds in a reply's time matter?** It's assumed that they don't. A track is read
+  whole, so asking for one takes about 2 µs more for each hour that the flight will last. Thousands of
+  requests from close to the server could show roughly when a bird will land. Hiding that would
+  take tracks that are saved in pieces.
 
 ## What must always hold
 1. My bird is ranked by its distance divided by its time, exactly. A nearer loft gains nothing by

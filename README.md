@@ -145,7 +145,9 @@ to the league are the same however the flights that are still in the air will en
 Only tested: that the routes use the real time and send nothing else, even in a refusal. For that,
 the same routes have to reply alike on two servers with one past and different futures.
 
-Nothing checks whether the time that a reply takes gives away a secret.
+**How long a reply takes (4, 6).** Nothing is proved. It's tested that a race's report isn't much
+slower for holding 2,000 of other members' entries. Differences of a few microseconds remain, which
+NOTES.md puts to the owner.
 
 The largest race, of 2,000 birds from Melun, is flown and saved in under a second, and other writes
 wait meanwhile.

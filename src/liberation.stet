@@ -42,11 +42,26 @@ fn entries(state: State, release_id: Str, site: Landmark) -> List<Entry> {
   state.birds
     .all_with_key(it => it.booked_for, release_id)
     .to_list()
-    .map((((owner, bird_id), bird)) => {
-      loft = state.lofts.get(owner) else panic("a bird's owner has a loft")
-      meters = site.position().distance_to(loft.position)
-      Entry { owner, loft_name: loft.name, bird_id, bird_name: bird.name, meters }
-    })
+    .map((((owner, bird_id), bird)) => entry_of(state, owner, bird_id, bird, site))
+}
+
+// One member's part of `entries`. It reads nobody else's rows.
+pub fn own_entries(state: State, owner: Str, release_id: Str, site: Landmark) -> List<Entry> {
+  claim every entry in result {
+    entry.owner == owner and is_entered(entry, state, release_id, site)
+  }
+
+  state.birds.all()
+    .under(owner)
+    .to_list()
+    .filter(((_, bird)) => bird.booking?.release == release_id)
+    .map((((_, bird_id), bird)) => entry_of(state, owner, bird_id, bird, site))
+}
+
+fn entry_of(state: State, owner: Str, bird_id: Str, bird: Bird, site: Landmark) -> Entry {
+  loft = state.lofts.get(owner) else panic("a bird's owner has a loft")
+  meters = site.position().distance_to(loft.position)
+  Entry { owner, loft_name: loft.name, bird_id, bird_name: bird.name, meters }
 }
 
 pub fn liberate(edit state: State, id: Str, seed: Int) {

@@ -68,7 +68,7 @@ pub fn report(state: State, viewer: Str, id: Str, release: Release, now: Moment)
     sheet.lines_at(outcome.flights, (now - release_at).ms())
       .map(line => line_view(line, release_at))
   } else {
-    own = liberation.entries(state, id, site).filter(entry => entry.owner == viewer)
+    own = liberation.own_entries(state, viewer, id, site)
     own.map(entry => entry_view(entry, if stage is :planned { :booked } else { :flying }))
   }
 

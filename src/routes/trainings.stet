@@ -101,7 +101,7 @@ fn cancel(caller: SignedIn<Text>, request: Request, id: Str) -> Response {
       fail error.conflict("The birds have been released.", code: "released")
     }
 
-    for entry in liberation.entries(state, id, release.site) {
+    for entry in liberation.own_entries(state, tx.user_id, id, release.site) {
       booking.withdraw(edit state, tx, entry.bird_id, id)
     }
 
