@@ -1,6 +1,7 @@
+import json
 import tasks
 import server/scenarios { anonymous, kill, start }
-import /src/scenes { found_loft, sign_up, with_server }
+import /src/scenes { found_loft, member_at, sign_up, with_server }
 
 with scenarios
 
@@ -56,5 +57,17 @@ test "members see every loft, in order of name" {
     lofts = ann.get("/lofts")
     expect lofts.int_at("lofts.size") == 2 and lofts.text_at("lofts.0.name") == "De Toren"
     expect anonymous().get("/lofts").status() == 401
+  })
+}
+
+test "a loft or a bird can't have a name that nobody can see" {
+  with_server(() => {
+    (ann, bo) = (sign_up("ann"), member_at("bo", 0, 0))
+
+    // A zero-width space, a Hangul filler, a blank Braille cell and an accent with no letter.
+    for name in ["\u{200b}", "\u{3164}", "\u{2800}", " \u{301}"] {
+      expect found_loft(ann, name, 0, 0).status() == 400
+      expect bo.post("/birds", json.object().put("name", name).finish()).status() == 400
+    }
   })
 }
