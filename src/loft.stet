@@ -9,6 +9,10 @@ fn is_readable(name: Str) -> Bool {
   not unicode.trim(name).is_empty() and not name.chars.any(c => c.is_unsafe_to_print() or c < ' ')
 }
 
+// A name that a member may choose. Name itself can't be made stricter, as saved rows have to fit
+// it.
+pub type NewName = Name
+
 pub type LoftPosition = Point
   where it.is_within(club_radius, clubhouse), "must be within 20,000 meters of the clubhouse"
 

@@ -6,7 +6,7 @@ import server/verbs { Verbs }
 import /src/bird { Bird, Status }
 import /src/breed { Build, Temper }
 import /src/landmark { Landmark }
-import /src/loft { Name }
+import /src/loft { NewName }
 import /src/state { database, max_birds_per_loft }
 import ./booking
 
@@ -17,7 +17,7 @@ pub fn add_routes(edit router: http.Router<Text>) {
   router.write("DELETE /birds/:id", retire)
 }
 
-data NewBird is Json { name: Name, build: Build = :all_rounder, temper: Temper = :steady }
+data NewBird is Json { name: NewName, build: Build = :all_rounder, temper: Temper = :steady }
 
 pub data BirdView is Json {
   id: Text,

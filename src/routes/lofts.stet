@@ -4,7 +4,7 @@ import json { Json }
 import server/http { Created, Reply, Request, Response, SignedIn }
 import server/verbs { Verbs }
 import /src/geography { Point }
-import /src/loft { Loft, LoftPosition, Name }
+import /src/loft { Loft, LoftPosition, NewName }
 import /src/state { database, max_lofts }
 
 pub fn add_routes(edit router: http.Router<Text>) {
@@ -13,7 +13,7 @@ pub fn add_routes(edit router: http.Router<Text>) {
   router.read("GET /lofts", list)
 }
 
-data NewLoft is Json { name: Name, position: LoftPosition }
+data NewLoft is Json { name: NewName, position: LoftPosition }
 data LoftView is Json { name: Text, position: Point }
 
 fn view(loft: Loft) -> LoftView { LoftView { name: loft.name, position: loft.position } }
