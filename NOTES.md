@@ -25,7 +25,7 @@
 ## Other rules
 - The club has at most 200 lofts. A loft has at most 20 birds, and enters at most 10 in a race.
 - A member has one loft, which can't be moved or renamed. Two lofts' names can't differ only in case.
-- A name has 1 to 40 characters.
+- A name has 1 to 40 characters, and at least one of them has to be visible.
 - A distance is a straight line, rounded down to a meter, and a time is rounded up to a millisecond.
   The speed that's shown is rounded down to three places, and isn't used for ranking.
 - Equal speeds or points share a place, and the next is skipped, as in 1, 1, 3.

@@ -11,7 +11,15 @@ fn is_readable(name: Str) -> Bool {
 
 // A name that a member may choose. Name itself can't be made stricter, as saved rows have to fit
 // it.
-pub type NewName = Name
+pub type NewName = Name where it.chars.any(c => is_visible(c)), "must have a visible character"
+
+const blank_braille = '\u{2800}'
+
+fn is_visible(c: Char) -> Bool {
+  unicode.is_printable(c)
+    and unicode.char_width(c) > 0
+    and not (c.is_space() or unicode.is_default_ignorable(c) or c == blank_braille)
+}
 
 pub type LoftPosition = Point
   where it.is_within(club_radius, clubhouse), "must be within 20,000 meters of the clubhouse"
