@@ -160,3 +160,16 @@ test "training flights are listed in pages, latest first" {
     expect second.text_at("trainings.0.site") == "halle" and second.json_at("next") == "null"
   })
 }
+
+test "a training flight can't be planned for a time that RFC 3339 can't write" {
+  with_server(() => {
+    ann = member_at("ann", 0, 0)
+    blue = add_bird(ann, "Blauwe")
+    for at in ["9999-12-31T23:59:59-05:00", "9999-12-31T23:59:60Z"] {
+      expect train(ann, [blue], "halle", at).status() == 400
+    }
+
+    expect train(ann, [blue], "halle", "9999-12-31T18:59:59.999-05:00").text_at("release_at")
+      == "9999-12-31T23:59:59.999Z"
+  })
+}
