@@ -1,6 +1,7 @@
 // A member's training flights, which nobody else can see.
 import error
 import json { Json }
+import time { Timestamp }
 import server/http { Created, Reply, Request, Response, SignedIn }
 import server/verbs { Verbs }
 import /src/bird { Booking }
@@ -33,12 +34,13 @@ type Team = List<Text>
   where 1 <= it.size <= max_birds_per_loft and Set.of(it).size == it.size,
     "must be 1 to 20 different birds"
 
-// Without `release_at`, the birds are released at once.
-data NewTraining is Json { birds: Team, site: Landmark, release_at: Moment? = none }
+// Without `release_at`, the birds are released at once. Unlike a Moment, a Timestamp is never past
+// the year 9999, so it can be sent back as RFC 3339.
+data NewTraining is Json { birds: Team, site: Landmark, release_at: Timestamp? = none }
 
 fn plan(caller: SignedIn<Text>, request: Request, new: NewTraining) -> Response {
   database.write(request, caller, (state, tx) => {
-    at = new.release_at else tx.now
+    at = new.release_at?.moment() else tx.now
     if at < tx.now {
       fail error.bad_request("That time has passed.", code: "in_the_past")
     }
