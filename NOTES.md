@@ -7,7 +7,15 @@
   first, so it's booked for one training flight or one race at a time.
 - **When is winter?** There's a race on each Sunday from December through March, at 09:00 in Belgium.
 - **Who may join the club?** Anyone who can reach the server, and there's no secretary who could
-  remove them. So on a public address, a stranger could take the 200 places for lofts.
+  remove them. So on a public address, a stranger could take the 200 places for lofts, which took
+  under three seconds from the same machine. Extra accounts also add points for all who beat them.
+  The alternative is an invitation code.
+- **May two lofts look alike?** Yes, unless their names differ only in case. So "De Toren" can be
+  copied with a second or a zero-width space, and its name is free again once its owner leaves. The
+  league can then have two rows that read the same. The alternative is a number for each loft.
+- **Must a bird learn a landmark that it only grazes?** No. It looks around once a minute and as it
+  lands, so it can miss one that it passes at over 3.9 km. That's about one flight in 60. The
+  alternative is to look along the whole of each minute's path.
 - **Do a few microseconds in a reply's time matter?** It's assumed that they don't. A track is read
   whole, so asking for one takes about 2 µs more for each hour that the flight will last. Thousands of
   requests from close to the server could show roughly when a bird will land. Hiding that would
@@ -40,8 +48,8 @@
 - Only a bird that's ready can be retired. Its results stay.
 - The wind and each bird's form are drawn at the release, and there's no forecast. A race with no
   birds shows no wind, even if some were entered and withdrawn.
-- A bird looks around once a minute and as it lands, so it can miss a landmark that's only in sight
-  between two of those.
+- Flocks only split, so birds that have parted never fly together again in that release. A bird
+  can't follow a leader that's more than a tenth faster.
 - A flight's effort is rounded up to a whole minute before its rest is worked out.
 - A bird's new landmarks, and when it will be ready, are shown once it's home.
 - Every member can see a race's tracks, but only a bird's owner sees what it recognized.

@@ -33,9 +33,9 @@ call /races/$SUNDAY/entries --json '{"bird": "'$RED'"}'
 
 ## How to win
 
-- **Teach landmarks.** A bird learns each one that it passes within 4 km of, in training or in a
-  race. When it sees one again on a later flight, it knows the way home for 12 minutes. Otherwise it
-  has only a wandering compass, until it sees its own loft.
+- **Teach landmarks.** A bird looks around once a minute, and learns each one that's within 4 km, in
+  training or in a race. When it sees one again on a later flight, it knows the way home for 12
+  minutes. Otherwise it has only a wandering compass, until it sees its own loft.
 - **Train off your own line too.** A bird that doesn't know the way follows one that does, toward
   that bird's loft. It needs landmarks where the flock will take it.
 - **Choose a temper.** A bird that knows the way breaks away when its flock is too far off course:
@@ -86,18 +86,19 @@ authors say, and say nothing of a call that panics.
 - Whichever route or job saves a result, each bird's distance runs from the site to its own loft,
   rounded down to a meter. Its time is the end of its saved track, which starts at the site, and
   ends at that loft if the bird is clocked.
-- A landing time is rounded up to a millisecond. No bird is clocked at under 700 meters a minute over
-  its own distance, and none gives up while it could still average that.
+- A landing time is rounded up to a millisecond. No bird is clocked at under 700 meters a minute
+  over its own distance, and none gives up while it could still average that.
 - A bird's place is one more than the number of birds clocked so far whose distance divided by time
   is greater, with no rounding. The sheet has every bird once, in order of place, and a bird is out
   until its flight has ended. A report shows that sheet, line for line.
 
 Only tested: that every bird is flown until it lands or gives up, how fast it flies, the geometry
-of a step, turning a report into JSON, and the league's points.
+of a step, that a track is shown with nothing left out, turning a report into JSON, and the league's
+points.
 
 **Landmarks (2).** Proved:
-- A new bird knows none, and a flight adds exactly those that were in sight of its track. No route
-  or job teaches it any other.
+- A new bird knows none, and a flight adds exactly those that were in sight when it looked around.
+  No route or job teaches it any other.
 - Each bird is flown with its own saved landmarks, build and temper, toward its own loft. It
   recognizes a landmark just when it has one in sight that it knew at the release.
 - It knows the way just when it sees its loft, or has seen such a landmark in the last 12 minutes.
