@@ -17,8 +17,8 @@
   lands, so it can miss one that it passes at over 3.9 km. That's about one flight in 60. The
   alternative is to look along the whole of each minute's path.
 - **Do a few microseconds in a reply's time matter?** It's assumed that they don't. A track is read
-  whole, so asking for one takes about 2 µs more for each hour that the flight will last. Thousands of
-  requests from close to the server could show roughly when a bird will land. Hiding that would
+  whole, so asking for one takes about 2 µs more for each hour that the flight will last. Thousands
+  of requests from close to the server could show roughly when a bird will land. Hiding that would
   take tracks that are saved in pieces.
 
 ## What must always hold
