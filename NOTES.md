@@ -1,25 +1,7 @@
 # Notes
 
 ## Open questions about the spec
-- **May a bird that's resting today be entered for a Sunday by which it will have rested?** The spec
-  says that resting birds can't be entered, so it can't, until its rest is over.
-- **May a bird have several flights planned?** No. Nobody knows how long it will need after the
-  first, so it's booked for one training flight or one race at a time.
-- **When is winter?** There's a race on each Sunday from December through March, at 09:00 in Belgium.
-- **Who may join the club?** Anyone who can reach the server, and there's no secretary who could
-  remove them. So on a public address, a stranger could take the 200 places for lofts, which took
-  under three seconds from the same machine. Extra accounts also add points for all who beat them.
-  The alternative is an invitation code.
-- **May two lofts look alike?** Yes, unless their names differ only in case. So "De Toren" can be
-  copied with a second or a zero-width space, and its name is free again once its owner leaves. The
-  league can then have two rows that read the same. The alternative is a number for each loft.
-- **Must a bird learn a landmark that it only grazes?** No. It looks around once a minute and as it
-  lands, so it can miss one that it passes at over 3.9 km. That's about one flight in 60. The
-  alternative is to look along the whole of each minute's path.
-- **Do a few microseconds in a reply's time matter?** It's assumed that they don't. A track is read
-  whole, so asking for one takes about 2 µs more for each hour that the flight will last. Thousands
-  of requests from close to the server could show roughly when a bird will land. Hiding that would
-  take tracks that are saved in pieces.
+None.
 
 ## What must always hold
 1. My bird is ranked by its distance divided by its time, exactly. A nearer loft gains nothing by
@@ -29,11 +11,25 @@
 4. Nobody else can see my birds' training, or book, withdraw or retire my birds.
 5. Each release is flown once, whatever happens to the server, and its result never changes.
 6. Nobody learns how a flight ends before it has happened.
+7. While a join code is set, nobody gets an account without giving it.
+8. The join code is never in a reply, the log or the saved data.
+9. Setting or changing the code takes nothing from those who have joined. They keep their accounts,
+   lofts, birds and results, and never need it.
 
 ## Other rules
+- `JOIN_CODE` holds the join code, which serves any number of members until the server is restarted
+  with another. If it's set to fewer than 12 characters, even none, the server says so, doesn't
+  start and leaves the data untouched. If it isn't set, anyone may join, and `code` is ignored.
+- `code` has to match exactly, in case and spaces too. If it's missing, empty or wrong, the reply is
+  the same 403 `wrong_code` whether or not the name is taken. Someone who has left needs the current
+  code to join again.
 - The club has at most 200 lofts. A loft has at most 20 birds, and enters at most 10 in a race.
 - A member has one loft, which can't be moved or renamed. Two lofts' names can't differ only in case.
+  Otherwise they may look alike, and a leaver's name is free again.
 - A name has 1 to 40 characters, and at least one of them has to be visible.
+- Winter is December to March, with a race on each Sunday at 09:00 in Belgium.
+- A bird has one booking at a time, for a training flight or a race.
+- A resting bird can't be entered, even if it would be rested by Sunday.
 - A distance is a straight line, rounded down to a meter, and a time is rounded up to a millisecond.
   The speed that's shown is rounded down to three places, and isn't used for ranking.
 - Equal speeds or points share a place, and the next is skipped, as in 1, 1, 3.
@@ -50,9 +46,17 @@
   birds shows no wind, even if some were entered and withdrawn.
 - Flocks only split, so birds that have parted never fly together again in that release. A bird
   can't follow a leader that's more than a tenth faster.
+- A bird follows whenever it may, however large the flock.
+- A minute of following in a flock of n birds, counting the leader, costs 0.5 + 0.5/n minutes of
+  effort. A minute alone or in the lead costs 1.
 - A flight's effort is rounded up to a whole minute before its rest is worked out.
+- A bird looks around once a minute and as it lands, so it may miss a landmark that it only grazes.
 - A bird's new landmarks, and when it will be ready, are shown once it's home.
 - Every member can see a race's tracks, but only a bird's owner sees what it recognized.
+- A track tells whom a bird followed each minute, by the leader's id, name and loft, and how many
+  birds were in its flock, counting the leader.
+- A few microseconds in a reply's time don't matter, though a track's reply takes about 2 µs more
+  for each hour that the flight will last.
 - A release that falls due while the server is down is flown when it starts, as of its planned time.
 - A member who leaves loses their loft, birds, entries and training flights. Races that were flown,
   and the league tables, keep their loft's and birds' names.
