@@ -8,4 +8,6 @@ limits src/main.stet
   may edit ($DATA or data) including $MORE_DATA
   // Listing a race's entries takes time that shows how many there are. Trainings list by owner.
   only src/liberation, src/state, src/routes/trainings may use store.Table.all_with_key
+  // This keeps the join code's text in one module.
+  only src/admission may use settings.Secret.expose
   nobody may use saved_state.Tx.skip_proof

@@ -1,8 +1,11 @@
 // Signing up, logging in and leaving.
+import error
+import settings
 import server/account
 import server/http { Anyone, NoLimit, Request, Response, SignedIn }
 import server/members
 import server/verbs { Verbs }
+import /src/admission { Admission }
 import /src/state { database, State }
 
 pub fn add_routes(edit router: http.Router<Text>) {
@@ -22,7 +25,17 @@ pub fn add_routes(edit router: http.Router<Text>) {
 
 // server/members limits these two itself.
 fn join(_: Anyone<NoLimit>, request: Request) -> Response {
+  // This comes first, or the sign-up's 409 would tell a stranger which names are taken.
+  if not settings.Given<Admission>.get().admits(code_in(request)) {
+    fail error.forbidden("Joining takes the club's code.", code: "wrong_code")
+  }
+
   members.sign_up_by_name(request, database)
+}
+
+// A code that can't be read as text is no code, which a club that has none mustn't refuse.
+fn code_in(request: Request) -> Text? {
+  account.text_if_sent(request, "code") catch error.Error { status: 400, .. } { none }
 }
 
 fn log_in(_: Anyone<NoLimit>, request: Request) -> Response {
