@@ -2,7 +2,7 @@ import json
 import tasks
 import server/scenarios {
   Reply, anonymous, as_user, checkpoint, count_files_containing, count_writes_containing,
-  send_sigterm, start,
+  run_command, send_sigterm, start,
 }
 import /src/main
 import /src/scenes {
@@ -91,6 +91,25 @@ test "a club sets a code and then changes it, and its members stay" {
 
     // The same searches find what should be there.
     expect since.places_reached("/join") == [:log] and count_files_containing("De Toren") > 0
+  })
+}
+
+test "the server doesn't start with a short code, and leaves the data alone" {
+  // The last has 11 characters in 22 bytes.
+  short = each("eleven-char", "", " ", "ééééééééééé")
+  with_code(second_code, () => {
+    ann = as_user("ann").with_login(try_join("ann", second_code))
+    expect found_loft(ann, "De Toren", 3000, 4000).status() == 201
+    send_sigterm()
+
+    writes = count_writes_containing("")
+    run = run_command("JOIN_CODE='{short}'")
+    expect run.exit_code == 2 and run.stdout == ""
+    expect run.stderr.trim() == "error: JOIN_CODE: must have at least 12 characters"
+    expect writes > 0 and count_writes_containing("") == writes
+
+    start(["JOIN_CODE={second_code}"])
+    expect ann.get("/loft").text_at("name") == "De Toren"
   })
 }
 
