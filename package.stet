@@ -10,4 +10,8 @@ limits src/main.stet
   only src/liberation, src/state, src/routes/trainings may use store.Table.all_with_key
   // This keeps the join code's text in one module.
   only src/admission may use settings.Secret.expose
+  // These would make an account without asking for the join code.
+  nobody may use members.sign_up, members.sign_up_and_log_in, members.add_account
+  nobody may use members.sign_up_as_guest, members.sign_up_with_identity
+  nobody may use members.add_admin_from_env, members.add_admin_from_env_with
   nobody may use saved_state.Tx.skip_proof

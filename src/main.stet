@@ -22,6 +22,9 @@ import ./routes/standings
 import ./routes/trainings
 import ./state { database }
 
+// /join, which asks for the code, is the only way to get an account.
+claim never uses members.sign_up_by_name except [accounts.join]
+
 fn add_routes(edit router: http.Router<Text>) {
   accounts.add_routes(edit router)
   birds.add_routes(edit router)

@@ -25,6 +25,11 @@ pub fn add_routes(edit router: http.Router<Text>) {
 
 // server/members limits these two itself.
 fn join(_: Anyone<NoLimit>, request: Request) -> Response {
+  // No account is made until the code in this request has been accepted.
+  claim before members.sign_up_by_name(_, _) {
+    any code_in(_) returned code { Admission.admits(_, code) returned true }
+  }
+
   // This comes first, or the sign-up's 409 would tell a stranger which names are taken.
   if not settings.Given<Admission>.get().admits(code_in(request)) {
     fail error.forbidden("Joining takes the club's code.", code: "wrong_code")
