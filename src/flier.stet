@@ -179,6 +179,14 @@ pub fn Flier.advance(edit self, me: Size, flock: Flock, course: Intent, wind: Wi
   spec minutes_flown = if can_land { to_go / speed } else { 1.0 }
   claim identical(@effort, old @effort + minutes_flown * flock.effort_of(me))
 
+  // Its track says whom it followed, and in how large a flock.
+  claim @last_fix().flock_size == 1 + flock.followers.size
+  claim if flock.leader == me {
+    @last_fix().following is none
+  } else {
+    @last_fix().following == flock.leader
+  }
+
   // It gives up at the end of the minute in which its time runs out.
   claim (@progress is :strayed)
     == (@progress is not :home and @own_meters() * 60_000 <= 700 * @ms())

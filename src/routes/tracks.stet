@@ -46,6 +46,11 @@ pub fn so_far(
 ) -> TrackView {
   claim every fix in result.fixes { fix.recognized is none or viewer == entry.owner }
 
+  // It's the track so far, fix for fix, with each leader's own names and each flock's whole size.
+  spec flown = track.filter(fix => fix.ms <= (now - release_at).ms())
+  claim names(result.racer, entry) and result.fixes.size == flown.size
+  claim every i, fix in flown { shows(result.fixes[i], fix, flights, release_at) }
+
   fixes = sheet.track_at(track, (now - release_at).ms()).map(fix => FixView {
     at: release_at + Duration.from_ms(fix.ms),
     east: fix.position.east,
@@ -56,6 +61,24 @@ pub fn so_far(
   })
 
   TrackView { racer: racer(entry), fixes }
+}
+
+spec fn shows(shown: FixView, fix: Fix, flights: [Flight], release_at: Moment) -> Bool {
+  shown.at == release_at + Duration.from_ms(fix.ms)
+    and shown.east == fix.position.east
+    and shown.north == fix.position.north
+    and shown.flock_size == fix.flock_size
+    and if fix.following is some(leader) {
+      leader < flights.size
+        and shown.following is some(named)
+        and names(named, flights[leader].entry)
+    } else {
+      shown.following is none
+    }
+}
+
+spec fn names(shown: Racer, entry: Entry) -> Bool {
+  shown.bird_id == entry.bird_id and shown.bird == entry.bird_name and shown.loft == entry.loft_name
 }
 
 fn racer(entry: Entry) -> Racer {
