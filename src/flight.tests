@@ -58,6 +58,14 @@ test "flying in a flock saves effort" {
   expect together.all(flier => flier.effort < alone.effort * 0.8 and flier.ms() < alone.ms())
 }
 
+test "a large release for one loft flies its first minute behind one leader" {
+  size = each(40, 2_000)
+  fliers = fly_seeded(List.filled(size, bird(clubhouse, [:zaventem])), :zaventem, 1)
+  leader = fliers.find_where(flier => flier.track[1].following is none) else panic("one leads")
+  expect fliers.count(flier => flier.track[1].following == leader) == size - 1
+  expect fliers.all(flier => flier.track[1].flock_size == size)
+}
+
 const west = Point { east: -17_000, north: 4_000 }
 const east = Point { east: 17_000, north: 5_000 }
 

@@ -78,6 +78,11 @@ pub fn regroup(take birds: List<(Size, Intent)>) -> List<(Flock, Intent)> {
       }
   }
 
+  // A bird leads only if it wouldn't follow any leader before it, however large their flocks are.
+  claim every later in 0..result.size {
+    every earlier in 0..later { not result[later].1.will_follow(result[earlier].1) }
+  }
+
   birds.sort_by(((_, intent)) => (not intent.knows_way, -intent.airspeed))
 
   var flocks = List<(Flock, Intent)>()

@@ -46,6 +46,11 @@ test "a bird that sees its loft follows nobody" {
     == [[0], [1]]
 }
 
+test "birds that all want the same course are one flock, however many they are" {
+  size = each(40, 2_000)
+  expect flocks_of(List.filled(size, sure(0.0, 1200.0))) == [List.filled_by(size, bird => bird)]
+}
+
 test "a follower saves a quarter of its effort in a pair, and a leader nothing" {
   pair = Flock { leader: 7, followers: [3] }
   expect pair.effort_of(7) == 1.0 and pair.effort_of(3) == 0.75
