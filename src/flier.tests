@@ -33,6 +33,16 @@ test "a bird that knows nothing gets its bearings 4,000 meters from its loft" {
   expect not released(Point { east: 1, north: 4_000 }, [], :mechelen, edit rng).intent().knows_way
 }
 
+test "a whole minute in a large flock costs a follower little over half, and its leader 1" {
+  (size, followers_effort) = each((8, 0.5625), (32, 0.515625))
+  flock = Flock { leader: 0, followers: List.filled_by(size - 1, i => i + 1) }
+  for (me, effort) in [(0, 1.0), (size - 1, followers_effort)] {
+    var rng = random.new(1), flier = released(clubhouse, [:melun], :melun, edit rng)
+    flier.advance(me, flock, flier.intent(), calm, edit rng)
+    expect flier.ms() == 60_000 and flier.effort == effort
+  }
+}
+
 test "a landing time is rounded up to a millisecond" {
   // At 1,255 meters a minute, these take 47,904.38 and 47,952.19 ms, and exactly 48,000.
   (meters, ms) = each((1_002, 47_905), (1_003, 47_953), (1_004, 48_000))

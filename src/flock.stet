@@ -33,6 +33,7 @@ pub spec fn Flock.places_of(self, bird: Size) -> Int {
 // follower saves a quarter in a pair and nearly half in a crowd.
 pub fn Flock.effort_of(self, bird: Size) -> F64 {
   claim 0.5 <= result <= 1.0 and (bird != @leader or result == 1.0)
+  claim if bird != @leader { result == 0.5 + 0.5 / F64(1 + @followers.size) }
 
   if bird == @leader { 1.0 } else { 0.5 + 0.5 / F64(@size()) }
 }

@@ -57,6 +57,12 @@ test "a follower saves a quarter of its effort in a pair, and a leader nothing" 
   expect Flock { leader: 7, followers: [1, 2, 3] }.effort_of(3) == 0.625
 }
 
+test "a follower saves more the larger its flock is" {
+  (size, effort) = each((8, 0.5625), (32, 0.515625))
+  flock = Flock { leader: 0, followers: List.filled_by(size - 1, i => i + 1) }
+  expect flock.effort_of(0) == 1.0 and flock.followers.all(bird => flock.effort_of(bird) == effort)
+}
+
 type Degrees = Int where -230 <= it <= 230
 
 test "each bird is in exactly one flock" (birds: List<(Degrees, u8, Bool)>) {
