@@ -1,7 +1,13 @@
 # Notes
 
 ## Open questions about the spec
-None.
+- **Should guesses at the join code be limited?** They aren't, as every wrong code has to get the
+  same 403. One client on the same machine tried 14,000 a second, so a code like "Mechelen-2027" can
+  be guessed, and README.md shows how to make a random one. The alternative is a 429 after a few
+  wrong codes from one address, which could also hold up a member who shares that address.
+- **May a member use the code as a name?** Yes. Rule 8 is taken to cover the setting and the `code`
+  field. A member who names their account, loft or bird after the code has it saved and shown like
+  any other name. The alternative is to refuse such names, which would let any member test guesses.
 
 ## What must always hold
 1. My bird is ranked by its distance divided by its time, exactly. A nearer loft gains nothing by
@@ -23,9 +29,11 @@ None.
 - `code` has to match exactly, in case and spaces too. If it's missing, empty or wrong, the reply is
   the same 403 `wrong_code` whether or not the name is taken. Someone who has left needs the current
   code to join again.
+- The code is checked before the name and the password, and is read only from the body. One that
+  isn't text, or is in a body that can't be read, counts as missing.
 - The club has at most 200 lofts. A loft has at most 20 birds, and enters at most 10 in a race.
-- A member has one loft, which can't be moved or renamed. Two lofts' names can't differ only in case.
-  Otherwise they may look alike, and a leaver's name is free again.
+- A member has one loft, which can't be moved or renamed. Two lofts' names can't differ only in
+  case. Otherwise they may look alike, and a leaver's name is free again.
 - A name has 1 to 40 characters, and at least one of them has to be visible.
 - Winter is December to March, with a race on each Sunday at 09:00 in Belgium.
 - A bird has one booking at a time, for a training flight or a race.

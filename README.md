@@ -31,6 +31,27 @@ SUNDAY=$(call /races/next | field id)
 call /races/$SUNDAY/entries --json '{"bird": "'$RED'"}'
 ```
 
+## Keeping strangers out
+
+**Unless `JOIN_CODE` is set, anyone who can reach the server can join,** and nobody can remove them.
+To run a club with a code, make one up, hand it to the members, and set it at every start:
+
+```sh
+CODE=$(python3 -c "import secrets; print(secrets.token_hex(10))"); echo $CODE
+JOIN_CODE=$CODE tmp/main &
+curl -s --retry 5 --retry-connrefused 127.0.0.1:8080/join \
+  --json '{"name": "cas", "password": "a long password", "code": "'$CODE'"}'
+```
+
+- `code` has to match exactly, in case and spaces too. Otherwise `/join` replies 403 `wrong_code`.
+  Without `JOIN_CODE`, any `code` is ignored.
+- The server doesn't start if `JOIN_CODE` is empty or has fewer than 12 characters. Guesses aren't
+  limited, so choose a random code.
+- One code serves any number of members. To change it, restart the server with another. Members
+  never need it once they've joined, but someone who has left needs the current one to join again.
+- Lofts' names may look alike, as with a second or a zero-width space, and a leaver's name is free
+  again. So the league can have two rows that read the same, which the club has to sort out itself.
+
 ## How to win
 
 - **Teach landmarks.** A bird looks around once a minute, and learns each one that's within 4 km, in
@@ -59,7 +80,7 @@ first two rows need the token that `/join` or `/login` returns.
 
 | Request | What it does |
 |-|-|
-| `POST /join`, `POST /login` | Takes `name` and `password`, and returns a `token` |
+| `POST /join`, `POST /login` | Takes `name` and `password`, and returns a `token`. `/join` also takes the club's `code` |
 | `GET /landmarks`, `GET /healthz` | Lists the landmarks; says that the server is up |
 | `POST /logout`, `DELETE /me` | Ends the session; deletes the account, which may need `password` |
 | `POST /loft` | Founds your loft, with a `name` and a `position` within 20 km of the clubhouse |
@@ -91,10 +112,13 @@ authors say, and say nothing of a call that panics.
 - A bird's place is one more than the number of birds clocked so far whose distance divided by time
   is greater, with no rounding. The sheet has every bird once, in order of place, and a bird is out
   until its flight has ended. A report shows that sheet, line for line.
+- Each minute, a bird's track records its leader and the size of its flock. A track is shown with
+  every fix so far, each with its time, position and flock size, and with the id, name and loft of
+  the entry that it records as its leader.
 
 Only tested: that every bird is flown until it lands or gives up, how fast it flies, the geometry
-of a step, that a track is shown with nothing left out, turning a report into JSON, and the league's
-points.
+of a step, that a leader's number still means the same bird in the saved result, turning a report or
+a track into JSON, and the league's points.
 
 **Landmarks (2).** Proved:
 - A new bird knows none, and a flight adds exactly those that were in sight when it looked around.
@@ -106,9 +130,12 @@ points.
   makes no difference to how it wants to fly.
 - A leader flies its own course. A bird that knows the way follows only a course that's within its
   temper's angle of its own.
+- When birds in one place form flocks, one leads only if it's unwilling to follow each leader who
+  was chosen before it, however large their flocks are.
 
-Only tested: who leads, that a bird does follow when it may, working out headings and angles, and
-the wind.
+Only tested: who gets the first chance to lead, that a bird is willing to follow when it should be,
+that a flock's birds regroup together the next minute, working out headings and angles, and the
+wind.
 
 **Bookings and rest (3).** Proved:
 - No route or job books a bird that's away, resting or already booked, or shortens its rest.
@@ -117,9 +144,11 @@ the wind.
   loft.
 - A bird is away from then until the end of its saved track, or for 48 hours if it gave up. The
   release then gives it 6 hours of rest, and 45 minutes for each minute of effort, rounded up.
+- A minute of following in a flock of n birds costs 0.5 + 0.5/n minutes of effort, whatever n is. A
+  minute alone or in the lead costs 1.
 
-Only tested: that the routes accept a bird that's ready, how much effort a follower saves, the
-calendar, and the limits on lofts, birds and entries.
+Only tested: that the routes accept a bird that's ready, the calendar, and the limits on lofts,
+birds and entries.
 
 **Privacy (4).** Proved:
 - Only its owner or its own flight changes a bird. Only its owner changes a loft, which is never
@@ -146,9 +175,20 @@ to the league are the same however the flights that are still in the air will en
 Only tested: that the routes use the real time and send nothing else, even in a refusal. For that,
 the same routes have to reply alike on two servers with one past and different futures.
 
+**Joining (7, 8, 9).** Proved: `/join` signs nobody up until the code that it read has been
+accepted, and while the club has a code, just that exact text is accepted. No other route signs
+anyone up.
+
+The compiler checks that only src/admission.stet can read the club's code, and that the library's
+other calls for signing up aren't used.
+
+Only tested: reading `JOIN_CODE` and passing it to the route, refusing to start with a short one,
+reading `code` from each kind of body, and that the right code does get an account. So is that the
+code isn't in a reply, the log or the saved data, and that members keep everything when it changes.
+
 **How long a reply takes (4, 6).** Nothing is proved. It's tested that a race's report isn't much
 slower for holding 2,000 of other members' entries. Differences of a few microseconds remain, which
-NOTES.md puts to the owner.
+the club accepts.
 
 The largest race, of 2,000 birds from Melun, is flown and saved in under a second, and other writes
 wait meanwhile.

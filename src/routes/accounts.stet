@@ -23,7 +23,8 @@ pub fn add_routes(edit router: http.Router<Text>) {
   })
 }
 
-// server/members limits these two itself.
+// server/members limits these two itself. A wrong code is refused before that, so that a stranger
+// can't use up the tries of a member at the same address.
 fn join(_: Anyone<NoLimit>, request: Request) -> Response {
   // No account is made until the code in this request has been accepted.
   claim before members.sign_up_by_name(_, _) {
