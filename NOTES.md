@@ -1,13 +1,11 @@
 # Notes
 
 ## Open questions about the spec
-- **Should guesses at the join code be limited?** They aren't, as every wrong code has to get the
-  same 403. One client on the same machine tried 14,000 a second, so a code like "Mechelen-2027" can
-  be guessed, and README.md shows how to make a random one. The alternative is a 429 after a few
-  wrong codes from one address, which could also hold up a member who shares that address.
-- **May a member use the code as a name?** Yes. Rule 8 is taken to cover the setting and the `code`
-  field. A member who names their account, loft or bird after the code has it saved and shown like
-  any other name. The alternative is to refuse such names, which would let any member test guesses.
+- **What should a race show while plans for it are overdue?** That lasts a moment, or for as long as
+  the disk is full. With no entries by hand, it's `flying` if a planned bird may still go, so that
+  it's never `finished` and then flown. If an earlier flight, also overdue, then keeps that bird at
+  home, a rival who looked meanwhile can tell that somebody had a plan, though not who or what. The
+  alternative is to show `finished` with no birds, and take that back if some do fly.
 
 ## What must always hold
 1. My bird is ranked by its distance divided by its time, exactly. A nearer loft gains nothing by
@@ -21,6 +19,10 @@
 8. The join code is never in a reply, the log or the saved data.
 9. Setting or changing the code takes nothing from those who have joined. They keep their accounts,
    lofts, birds and results, and never need it.
+10. Each plan is carried out once, whatever happens to the server, and releases exactly those of its
+    birds that were ready at its time and had room. Nothing that's asked later changes which.
+11. No bird is released while it's away or resting, and no loft races more than 10.
+12. Nobody else can tell what I've planned, and my plans don't tell me how a flight will end.
 
 ## Other rules
 - `JOIN_CODE` holds the join code, which serves any number of members until the server is restarted
@@ -31,13 +33,34 @@
   code to join again.
 - The code is checked before the name and the password, and is read only from the body. One that
   isn't text, or is in a body that can't be read, counts as missing.
+- Guesses at the code aren't limited.
+- A member may use the code as a name. Rule 8 covers the setting and the `code` field, so such a
+  name is saved and shown like any other.
 - The club has at most 200 lofts. A loft has at most 20 birds, and enters at most 10 in a race.
 - A member has one loft, which can't be moved or renamed. Two lofts' names can't differ only in
   case. Otherwise they may look alike, and a leaver's name is free again.
 - A name has 1 to 40 characters, and at least one of them has to be visible.
 - Winter is December to March, with a race on each Sunday at 09:00 in Belgium.
 - A bird has one booking at a time, for a training flight or a race.
-- A resting bird can't be entered, even if it would be rested by Sunday.
+- A resting bird can't be entered by hand, even if it would be rested by Sunday.
+- A plan names 1 to 20 different birds of the member's own, with any status, and is for a training
+  flight or a race. Its time is later than now, and at most 28 days of 24 hours ahead.
+- A member has at most one plan for each race, and at most 40 plans whose time is still to come.
+- A plan is refused for the first of these: its body, a date with no race, its time, `no_loft`,
+  `too_close`, a bird, `already_planned` and `too_many_plans`. A race that has been flown is
+  `in_the_past`, even if the clock has been set back.
+- A plan isn't a booking or an entry. Until its time, its birds can be booked by hand or retired,
+  and other routes show nothing of it. It can be cancelled until then.
+- At its time, a plan releases its birds that are ready. A booking by hand always stands, even one
+  for a later time. A bird that's booked by hand for another flight at that very moment is `away`.
+- A training plan's birds fly as one ordinary training flight, which is listed as if it had been
+  booked at the plan's time. If none can go, there's no flight.
+- In a race, a loft's entries by hand count first, and its plan's ready birds fill the team to 10 in
+  the order listed. A listed bird that was entered by hand is `released`.
+- Among plans for one moment, the race's comes first, and then training plans in the order that
+  they were made. A bird that goes in one is away for the next.
+- From a plan's time until its birds have been released, its owner's requests to book, withdraw or
+  retire a bird, or to leave, wait for it. After 10 seconds they get 503 `catching_up`.
 - A distance is a straight line, rounded down to a meter, and a time is rounded up to a millisecond.
   The speed that's shown is rounded down to three places, and isn't used for ranking.
 - Equal speeds or points share a place, and the next is skipped, as in 1, 1, 3.
@@ -65,7 +88,9 @@
   birds were in its flock, counting the leader.
 - A few microseconds in a reply's time don't matter, though a track's reply takes about 2 µs more
   for each hour that the flight will last.
-- A release that falls due while the server is down is flown when it starts, as of its planned time.
-- A member who leaves loses their loft, birds, entries and training flights. Races that were flown,
-  and the league tables, keep their loft's and birds' names.
+- Plans and releases that fall due while the server is down are carried out when it starts, in order
+  of time, each as of its own time. Members' requests wait for that during its first 5 seconds.
+  Otherwise a read doesn't wait, so a plan may still be `waiting` a moment after its time.
+- A member who leaves loses their loft, birds, entries, training flights and plans. Races that were
+  flown, and the league tables, keep their loft's and birds' names.
 - Without `season`, lists show the winter that has just ended until August, and then the next one.
