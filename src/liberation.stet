@@ -1,14 +1,12 @@
 // Opening the baskets: flying a release when it's due, and saving all that came of it.
 import random
-import server/http
-import server/jobs
 import ./bird { Bird }
 import ./flier { Entrant, Flier }
 import ./flight
 import ./geography { is_distance }
 import ./landmark { Landmark }
 import ./release { Entry, Flight, Outcome }
-import ./state { State, database }
+import ./state { State }
 import ./track { passes }
 import ./wind
 
@@ -17,19 +15,6 @@ const stray_return = 48h
 
 const least_rest = 6h
 const rest_per_minute_of_effort = 45m
-
-// A release that fell due while the server was down is flown when it starts, as of its own time.
-pub fn add_job(edit router: http.Router<Text>) {
-  router.background(() => {
-    jobs.when_due(
-      database,
-      state => state.releases.times(it => it.due),
-      (state, _, id) => {
-        liberate(edit state, id, seed: Random.below(Int.max_value()))
-      },
-    )
-  })
-}
 
 // The birds that are booked for a release that hasn't been flown. No route may call this, even to
 // pick out the caller's, since the time that it takes would tell them the size of the field.

@@ -11,7 +11,6 @@ import server/members
 import server/saved_state
 import server/saved_state_disk
 import ./admission
-import ./liberation
 import ./routes/accounts
 import ./routes/birds
 import ./routes/landmarks
@@ -21,6 +20,7 @@ import ./routes/races
 import ./routes/standings
 import ./routes/trainings
 import ./state { database }
+import ./timetable
 
 // /join, which asks for the code, is the only way to get an account.
 claim never uses members.sign_up_by_name except [accounts.join]
@@ -33,7 +33,7 @@ fn add_routes(edit router: http.Router<Text>) {
   races.add_routes(edit router)
   standings.add_routes(edit router)
   trainings.add_routes(edit router)
-  liberation.add_job(edit router)
+  timetable.add_job(edit router)
   router.health("/healthz", () => true)
 }
 

@@ -26,7 +26,7 @@ pub BirdIndexes is store.Indexes<(Text, Text), Bird> {
   }
 }
 
-pub data ReleaseIndexes { due: store.Due, trainer: store.Index<Text> }
+pub data ReleaseIndexes { due: store.Index<Moment>, trainer: store.Index<Text> }
 
 pub ReleaseIndexes is store.Indexes<Text, Release> {
   fn add_keys(edit self, _id: Text, release: Release) {

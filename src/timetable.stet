@@ -1,0 +1,70 @@
+// Doing what falls due, strictly in order of time. jobs.when_due doesn't promise an order.
+import tasks
+import server/http
+import server/rules
+import server/saved_state { Tx }
+import server/store
+import ./liberation
+import ./state { State, database }
+
+// A sleep doesn't notice when the clock is set, so the job looks at it this often.
+const clock_check = 1s
+
+const retry_delay = 1s
+
+type Task = fly(release_id: Text)
+data Event { at: Moment, task: Task }
+
+fn next_event(state: State) -> Event? {
+  (id, release) = try state.releases.all_by(it => it.due).limit(1).to_list().pop()
+  Event { at: release.at, task: :fly(id) }
+}
+
+// What fell due while the server was down is done when it starts, as of its own time.
+pub fn add_job(edit router: http.Router<Text>) {
+  router.background(() => {
+    var is_failing = false
+    while tasks.may_wait() {
+      do_or_await_next() catch e {
+        if not is_failing and tasks.may_wait() { Log.line("the timetable is held up: {e}") }
+        is_failing = true
+        _ = tasks.sleep(retry_delay)
+        continue
+      }
+
+      is_failing = false
+    }
+  })
+}
+
+fn do_or_await_next() {
+  next = store.read_state(database.state(), state => next_event(state))
+
+  // A change's time is in whole milliseconds.
+  time_left = if next is some(event) { event.at.round_up(1ms) - Clock.now() } else { forever }
+  if time_left > 0s {
+    _ = wait_until(min(time_left, clock_check), state => next_event(state) != next)
+  } else {
+    database.change(rules.no_caller(), (state, tx) => do_next(edit state, tx))
+  }
+}
+
+fn do_next(edit state: State, tx: Tx) {
+  event = next_event(state) else return
+  if tx.now < event.at { return }
+
+  match event.task {
+    :fly(id) => liberation.liberate(edit state, id, seed: Random.below(Int.max_value()))
+  }
+}
+
+// Returns false if the time runs out first.
+fn wait_until(time_limit: Duration, test: fn(State) -> Bool) -> Bool {
+  deadline = Clock.monotonic() + time_limit
+  while not store.read_state(database.state(), state => test(state)) {
+    news = database.watch(state => test(state))
+    if not news.key.wait_until(deadline - Clock.monotonic(), () => news.is_due()) { return false }
+  }
+
+  true
+}
