@@ -15,6 +15,7 @@ import ./routes/accounts
 import ./routes/birds
 import ./routes/landmarks
 import ./routes/lofts
+import ./routes/plans
 import ./routes/privacy
 import ./routes/races
 import ./routes/standings
@@ -30,6 +31,7 @@ fn add_routes(edit router: http.Router<Text>) {
   birds.add_routes(edit router)
   landmarks.add_routes(edit router)
   lofts.add_routes(edit router)
+  plans.add_routes(edit router)
   races.add_routes(edit router)
   standings.add_routes(edit router)
   trainings.add_routes(edit router)

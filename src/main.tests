@@ -4,8 +4,8 @@ import server/access_test { Customer }
 import server/request_search
 import server/scenarios { day, hour, move_clock, power_loss, start, wait }
 import ./scenes {
-  add_bird, enter, first_race, log_in, member_at, second_race, sign_up, status_of, train,
-  wait_for_first_race, with_server,
+  add_bird, enter, first_race, log_in, member_at, plan_race, plan_training, second_race, sign_up,
+  status_of, train, wait_for_first_race, with_server,
 }
 
 with scenarios
@@ -39,6 +39,8 @@ fn set_up_customer(name: Str) -> Customer {
   expect enter(owner, second_race, racer).status() == 201
   expect owner.delete("{second_race}/entries/{racer}").status() == 204
   expect enter(owner, second_race, racer).status() == 201
+  expect plan_training(owner, team, "2027-03-10T10:00:00Z").status() == 201
+  expect plan_race(owner, team + [racer], "2027-03-14").status() == 201
   Customer { people: [owner], leavers: [(spare, spare.new_request("POST", "/logout", ""))] }
 }
 
@@ -69,6 +71,7 @@ test "a race's result and tracks are for every member, and a raced bird is still
     :shared_reply("GET /standings"),
     // The test above has these.
     :untested("DELETE /me"),
+    :untested("/plans/*"),
     :untested("/trainings/*"),
     :untested("/races/:day/entries/*"),
   ])

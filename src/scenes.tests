@@ -49,6 +49,28 @@ pub fn enter(member: TestClient, race: Str, bird: Str) -> Reply {
   member.post("{race}/entries", json.object().put("bird", bird).finish())
 }
 
+pub fn plan_training(
+  member: TestClient,
+  birds: List<Text>,
+  release_at: Str,
+  site: Str = "zaventem",
+) -> Reply {
+  member.post("/plans", json.encode(TrainingPlan { birds, site, release_at }))
+}
+
+pub fn plan_race(member: TestClient, birds: List<Text>, day: Str = "2027-03-07") -> Reply {
+  member.post("/plans", json.object().put("birds", birds).put("race", day).finish())
+}
+
+// The path of a plan that has just been made.
+pub fn path_of(plan: Reply) -> Text {
+  expect plan.status() == 201
+  "/plans/{plan.text_at("id")}"
+}
+
+pub fn moment(text: Str) -> Moment { time.parse(text) else panic("it's a time") }
+pub fn wait_until(text: Str) { wait(moment(text) - Clock.now()) }
+
 // Waits until a second after the first race's release, or that much earlier.
 pub fn wait_for_first_race(early_by: Duration = 0s) {
   release = time.parse("2027-03-07T08:00:01Z") else panic("it's a time")

@@ -12,7 +12,10 @@ import server/scenarios {
 }
 import ./destiny
 import ./main
-import ./scenes { add_bird, enter, first_race, member_at, second_race, train, wait_for_first_race }
+import ./scenes {
+  add_bird, enter, first_race, member_at, plan_race, plan_training, second_race, train,
+  wait_for_first_race,
+}
 
 with scenarios
 
@@ -28,9 +31,9 @@ fn club_routes() -> List<(Text, Text)> {
 
 // Sends each route every combination of these ids. Reads go first and deletions last, so that each
 // route has something to work on.
-fn ask_everything(caller: TestClient, birds: [Text], trainings: [Text]) -> List<Exchange> {
+fn ask_everything(caller: TestClient, birds: [Text], others: [Text]) -> List<Exchange> {
   var exchanges = List<Exchange>()
-  ids = birds + trainings + race_days
+  ids = birds + others + race_days
   exchanges.append(ask(caller, ["GET"], ids, ""))
   for body in bodies(birds) {
     exchanges.append(ask(caller, ["POST", "PUT", "PATCH"], ids, body))
@@ -49,6 +52,7 @@ fn bodies(birds: [Text]) -> List<Text> {
 
     // A bird can only be booked once, so the two ways take turns to go first.
     all.append(if i % 2 == 0 { [entry, plan.finish()] } else { [plan.finish(), entry] })
+    all.push(json.object().put("birds", [bird]).put("race", race_days[1]).finish())
   }
 
   all
@@ -88,7 +92,7 @@ fn always_refused(exchanges: [Exchange]) -> List<Text> {
 // The ids that are asked about, the replies while the secret is kept, and some from after it's out.
 data World is Bytes {
   birds: List<Text>,
-  trainings: List<Text> = [],
+  others: List<Text> = [],  // of training flights and plans
   told: List<Exchange> = [],
   ending: List<Text> = [],
 }
@@ -109,20 +113,22 @@ fn play(scene: concurrent fn() -> World) -> World {
   bytes.try_decode<World>(saved) else panic("it was just encoded")
 }
 
-// Ann and Bo have each had a bird in the first race, and Bo has flown one training and planned one.
+// Ann and Bo have each had a bird in the first race, and Bo has flown one training, booked one and
+// planned one.
 fn after_a_race() -> (TestClient, TestClient, World) {
   (ann, bo) = (member_at("ann", 0, 0), member_at("bo", 5_000, 0))
   birds = [add_bird(ann, "Blauwe")] + List.filled_by(4, i => add_bird(bo, "Rode {i}"))
   flown = train(bo, [birds[2]], "zaventem").text_at("id")
-  planned = train(bo, [birds[3]], "mons", in_april).text_at("id")
+  booked = train(bo, [birds[3]], "mons", in_april).text_at("id")
+  planned = plan_training(bo, [birds[3]], "2027-03-20T10:00:00Z").text_at("id")
   expect enter(ann, first_race, birds[0]).status() == 201
   expect enter(bo, first_race, birds[1]).status() == 201
   wait_for_first_race()
   wait(6 * day)
-  (ann, bo, World { birds, trainings: [flown, planned] })
+  (ann, bo, World { birds, others: [flown, booked, planned] })
 }
 
-test "no route tells Bo of Ann's birds, training or entries, or lets him change them" {
+test "no route tells Bo of Ann's birds, training, entries or plans, or lets him change them" {
   set_time_limit(5m)
   busy = play(() => {
     (ann, bo, known) = after_a_race()
@@ -133,14 +139,19 @@ test "no route tells Bo of Ann's birds, training or entries, or lets him change 
       train(ann, [own[1]], "mons", in_april).text_at("id"),
     ]
 
+    plans: List<Text> = [
+      plan_training(ann, own, in_april).text_at("id"),
+      plan_race(ann, own, race_days[1]).text_at("id"),
+    ]
+
     for bird in own[2..] { expect enter(ann, second_race, bird).status() == 201 }
     expect ann.delete("{second_race}/entries/{own[3]}").status() == 204
     wait(hour)
 
-    var world = World { birds: known.birds + own, trainings: known.trainings + trainings }
-    anns_paths: List<Text> = ["/birds", "/trainings", second_race]
+    var world = World { birds: known.birds + own, others: known.others + trainings + plans }
+    anns_paths: List<Text> = ["/birds", "/trainings", "/plans", second_race]
     before = anns_paths.map(path => ann.get(path).body)
-    world.told = ask_everything(bo, world.birds, world.trainings)
+    world.told = ask_everything(bo, world.birds, world.others)
     expect anns_paths.map(path => ann.get(path).body) == before
     expect always_refused(world.told) == ["POST /loft"]
     world
@@ -149,7 +160,7 @@ test "no route tells Bo of Ann's birds, training or entries, or lets him change 
   idle = play(() => {
     (_, bo, known) = after_a_race()
     wait(hour)
-    World { ..known, told: ask_everything(bo, busy.birds, busy.trainings) }
+    World { ..known, told: ask_everything(bo, busy.birds, busy.others) }
   })
 
   expect_same(busy.told, idle.told)
@@ -238,7 +249,7 @@ test "a stranger is told nothing but the landmarks" {
   set_time_limit(120s)
   world = play(() => {
     (_, _, known) = after_a_race()
-    World { ..known, told: ask_everything(anonymous(), known.birds, known.trainings) }
+    World { ..known, told: ask_everything(anonymous(), known.birds, known.others) }
   })
 
   for exchange in world.told {

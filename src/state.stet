@@ -6,11 +6,13 @@ import ./bird { Bird }
 import ./geography { is_distance }
 import ./landmark { Landmark }
 import ./loft { Loft }
+import ./plan { Plan }
 import ./release { Entry, Flight, Release }
 import ./track { Fix, overlooks_nothing, passes, recognizes_only }
 
 pub const max_lofts = 200
 pub const max_birds_per_loft = 20
+pub const max_waiting_plans = 40
 
 pub data LoftIndexes { name: store.Index<Text> }
 
@@ -35,7 +37,22 @@ pub ReleaseIndexes is store.Indexes<Text, Release> {
   }
 }
 
-// Releases and tracks grow all winter, so they're kept on disk.
+// Each key begins with the owner.
+pub data PlanIndexes {
+  time: store.Index<(Text, Moment)>,
+  waiting: store.Index<(Text, Moment)>,
+  race: store.Index<(Text, Text)>,
+}
+
+pub PlanIndexes is store.Indexes<(Text, Text), Plan> {
+  fn add_keys(edit self, key: (Text, Text), plan: Plan) {
+    @time.add((key.0, plan.at))
+    if plan.done is none { @waiting.add((key.0, plan.at)) }
+    if plan.race is some(race) { @race.add_unique((key.0, race)) }
+  }
+}
+
+// Releases, tracks and plans grow all winter, so they're kept on disk.
 pub type State {
   // By owner.
   pub lofts: store.Table<Text, Loft, store.InMemory, LoftIndexes> = store.Table(),
@@ -45,6 +62,8 @@ pub type State {
   pub releases: store.Table<Text, Release, store.OnDisk, ReleaseIndexes> = store.Table(),
   // By the ids of the release and the bird.
   pub tracks: store.Table<(Text, Text), List<Fix>, store.OnDisk> = store.Table(),
+  // By owner and id.
+  pub plans: store.Table<(Text, Text), Plan, store.OnDisk, PlanIndexes> = store.Table(),
 }
 
 pub State is store.Tables
@@ -55,9 +74,10 @@ pub const database = saved_state.Database<State>.new()
 // calls it as that member. The races that their birds flew stay, as they're the club's.
 pub fn State.remove_member(edit self, edit tx: Tx, _member_id: Str) -> Bool {
   // A new table won't compile until it's listed here.
-  State { lofts: _, birds: _, releases: _, tracks: _ } = self
+  State { lofts: _, birds: _, releases: _, tracks: _, plans: _ } = self
   @lofts.remove(tx.user_id)
   _ = @birds.remove_range(:under(tx.user_id))
+  plans = @plans.remove_range(:under(tx.user_id), limit: 500)
 
   trainings = @releases.all_with_key(it => it.trainer, tx.user_id).limit(50).keys()
   for id in trainings {
@@ -65,7 +85,7 @@ pub fn State.remove_member(edit self, edit tx: Tx, _member_id: Str) -> Bool {
     _ = @tracks.remove_range(:under(id))
   }
 
-  not trainings.is_empty()
+  not trainings.is_empty() or not plans.is_empty()
 }
 
 pub State is saved_state.Stored {
@@ -75,7 +95,7 @@ pub State is saved_state.Stored {
   // saved.
   fn rules(before: State, after: State, edit tx: Tx) {
     // A new table won't compile until it's listed here.
-    State { lofts, birds, releases, tracks } = after
+    State { lofts, birds, releases, tracks, plans } = after
 
     only_own_loft = lofts.all_changes(before.lofts, (owner, _, _) => owner == tx.user_id)
     kept_only_own_loft = tx.keeps_rule("a member can change only their own loft", only_own_loft)
@@ -172,7 +192,7 @@ pub State is saved_state.Stored {
     )
     proved require kept_bookings_stand
 
-    plans_stand = releases.all_changes(before.releases, (_, was, now) => match (was, now) {
+    releases_stand = releases.all_changes(before.releases, (_, was, now) => match (was, now) {
       (some(earlier), some(later)) =>
         later.kind == earlier.kind and later.site == earlier.site and later.at == earlier.at
       (some(removed), none) => removed.kind == :training(tx.user_id)
@@ -181,8 +201,8 @@ pub State is saved_state.Stored {
     })
 
     tx.guard_rule(
-      "a plan never changes, and only its owner adds or cancels a training",
-      plans_stand,
+      "a release is never moved, and only its owner adds or cancels a training",
+      releases_stand,
     )
 
     flown_in_full = releases.all_changes(before.releases, (id, _, now) => {
@@ -191,6 +211,23 @@ pub State is saved_state.Stored {
     })
 
     tx.guard_rule("a release isn't flown early, and leaves no bird booked for it", flown_in_full)
+
+    only_own_plans = plans.all_changes(before.plans, ((owner, _), _, _) => owner == tx.user_id)
+    kept_only_own_plans = tx.keeps_rule("a member can change only their own plans", only_own_plans)
+    proved require kept_only_own_plans
+
+    // A member who leaves takes all of their plans with them.
+    plans_stand = plans.all_changes(before.plans, ((owner, _), was, now) => match (was, now) {
+      (none, some(added)) => added.done is none and tx.now < added.at
+      (some(_), some(_)) => false
+      (some(removed), none) =>
+        not lofts.has(owner) or (removed.done is none and tx.now < removed.at)
+      (none, none) => true
+    })
+
+    kept_plans_stand =
+      tx.keeps_rule("a plan is made or canceled before its time, and done once", plans_stand)
+    proved require kept_plans_stand
 
     // This one is only proved, as testing it would read every track of a race again.
     if not tx.skips_proof {

@@ -3,6 +3,7 @@
 import ./bird { Booking }
 import ./geography { Point, clubhouse }
 import ./liberation { liberate }
+import ./plan { Done, Pick }
 import ./release { Kind }
 
 fn loft_at(name: Str, east: Int) -> Loft { Loft { name, position: Point { east, north: 0 } } }
@@ -155,8 +156,8 @@ test "a bird is withdrawn only before its release, and retired only when it's re
   }
 }
 
-test "a plan never changes, and only its owner adds or cancels a training" {
-  rule = "a plan never changes, and only its owner adds or cancels a training"
+test "a release is never moved, and only its owner adds or cancels a training" {
+  rule = "a release is never moved, and only its owner adds or cancels a training"
   training = Release { kind: :training("ann"), site: :halle, at: Moment.epoch() }
   var before = club()
   before.releases.insert("training", training)
@@ -189,6 +190,47 @@ test "a release isn't flown early, and leaves no bird booked for it" {
   expect broken_rule(before, "ann", state => state.releases.remove("r")) == rule
 }
 
+fn plan_at(at: Moment) -> Plan {
+  Plan { site: :halle, at, race: none, birds: [Pick { bird_id: "blue", bird_name: "Blue" }] }
+}
+
+fn club_planning(take plan: Plan) -> State {
+  var state = club()
+  state.plans.insert(("ann", "p"), plan)
+  state
+}
+
+test "a member can change only their own plans" {
+  (plan, rule) = (plan_at(Moment.epoch() + 1ms), "a member can change only their own plans")
+  for (user_id, expected) in [("ann", ""), ("bo", rule), ("", rule)] {
+    expect broken_rule(club(), user_id, state => state.plans.insert(("ann", "p"), plan)) == expected
+    expect broken_rule(club_planning(plan), user_id, state => state.plans.remove(("ann", "p")))
+      == expected
+  }
+}
+
+test "a plan is made or canceled before its time, and done once" {
+  rule = "a plan is made or canceled before its time, and done once"
+  (due, later) = (plan_at(Moment.epoch()), plan_at(Moment.epoch() + 1ms))
+  done = Done { fates: [:resting], training: none }
+  for plan in [due, Plan { ..later, done }] {
+    expect broken_rule(club(), "ann", state => state.plans.insert(("ann", "p"), plan)) == rule
+    expect broken_rule(club_planning(plan), "ann", state => state.plans.remove(("ann", "p")))
+      == rule
+  }
+
+  for (was, now) in [
+    (later, Plan { ..later, site: :mons }),
+    (later, Plan { ..later, done }),
+    (due, Plan { ..due, birds: [], done }),
+    (Plan { ..due, done }, due),
+    (Plan { ..due, done }, Plan { ..due, done: Done { ..done, fates: [:away] } }),
+  ] {
+    expect broken_rule(club_planning(was), "ann", state => state.plans.put(("ann", "p"), now))
+      == rule
+  }
+}
+
 test "a removed member's rows are deleted, apart from races, and nobody else's are" {
   kind: Kind = each(Kind.race, Kind.training("ann"))
   var state = club_after(kind), tx = saved_state.fake_tx("ann", Moment.epoch())
@@ -203,7 +245,12 @@ test "a removed member's rows are deleted, apart from races, and nobody else's a
     })
   }
 
+  for i in 0..2000 {
+    state.plans.insert((if i == 0 { "bo" } else { "ann" }, "p{i}"), plan_at(Moment.epoch()))
+  }
+
   while state.remove_member(edit tx, "ann") {}
+  expect state.plans.all().keys() == [("bo", "p0")]
   expect state.lofts.all().keys() == ["bo"]
   expect state.birds.all().keys() == [("bo", "red")]
   expect state.releases.all().keys() == if kind is :race { ["r", "t0"] } else { ["t0"] }

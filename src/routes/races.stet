@@ -24,14 +24,14 @@ pub fn add_routes(edit router: http.Router<Text>) {
 }
 
 // A race is saved with its first entry. Until then it's only in the calendar.
-fn race_of(state: State, fixture: Fixture) -> Release {
+pub fn race_of(state: State, fixture: Fixture) -> Release {
   race = state.releases.get(fixture.id())
     else Release { kind: :race, site: fixture.site, at: fixture.at }
   if race.kind is not :race { panic("a training flight's id isn't a date") }
   race
 }
 
-fn fixture_on(day: Date) -> Fixture { error.found(calendar.fixture_on(day)) }
+pub fn fixture_on(day: Date) -> Fixture { error.found(calendar.fixture_on(day)) }
 
 data Wanted is http.Query { season: Season? = none }
 data Program is Json { season: Season, races: List<Summary> }

@@ -30,7 +30,7 @@ fn own_training(state: State, owner: Str, id: Str) -> Release {
   fail error.not_found()
 }
 
-type Team = List<Text>
+pub type Team = List<Text>
   where 1 <= it.size <= max_birds_per_loft and Set.of(it).size == it.size,
     "must be 1 to 20 different birds"
 
@@ -41,15 +41,8 @@ data NewTraining is Json { birds: Team, site: Landmark, release_at: Timestamp? =
 fn plan(caller: SignedIn<Text>, request: Request, new: NewTraining) -> Response {
   database.write(request, caller, (state, tx) => {
     at = new.release_at?.moment() else tx.now
-    if at < tx.now {
-      fail error.bad_request("That time has passed.", code: "in_the_past")
-    }
-
-    loft =
-      state.lofts.get(tx.user_id) else fail error.conflict("Found a loft first.", code: "no_loft")
-    if new.site.is_in_sight_of(loft.position) {
-      fail error.bad_request("That site is in sight of your loft.", code: "too_close")
-    }
+    if at < tx.now { fail in_the_past() }
+    check_site(state, tx.user_id, new.site)
 
     id = tx.new_id()
     for bird_id in new.birds {
@@ -62,8 +55,20 @@ fn plan(caller: SignedIn<Text>, request: Request, new: NewTraining) -> Response 
   })
 }
 
-type PageSize = Int where 1 <= it <= 200
-data Wanted is http.Query { from: Text = "", limit: PageSize = 50 }
+pub fn in_the_past() -> error.Error {
+  error.bad_request("That time has passed.", code: "in_the_past")
+}
+
+// Fails unless the member has a loft that's out of sight of the site.
+pub fn check_site(state: State, owner: Str, site: Landmark) {
+  loft = state.lofts.get(owner) else fail error.conflict("Found a loft first.", code: "no_loft")
+  if site.is_in_sight_of(loft.position) {
+    fail error.bad_request("That site is in sight of your loft.", code: "too_close")
+  }
+}
+
+pub type PageSize = Int where 1 <= it <= 200
+pub data Wanted is http.Query { from: Text = "", limit: PageSize = 50 }
 
 data TrainingList { trainings: List<Summary>, next: Text? }
 TrainingList is Json { writes_null = true }
