@@ -4,6 +4,8 @@ import ./landmark { Landmark }
 import ./ranking { Meters, Milliseconds }
 import ./wind { Wind }
 
+pub const max_entries_per_loft = 10
+
 pub type Kind = training(owner: Text) | race
 
 // Until it's flown, its birds are those whose bookings name it.

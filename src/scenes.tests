@@ -76,3 +76,20 @@ pub fn wait_for_first_race(early_by: Duration = 0s) {
   release = time.parse("2027-03-07T08:00:01Z") else panic("it's a time")
   wait(release - early_by - Clock.now())
 }
+
+// Returns what became of each of a plan's birds, as in "released away".
+pub fn outcomes(member: TestClient, plan_path: Str) -> Text {
+  plan = member.get(plan_path)
+  expect plan.text_at("stage") == "done"
+  List.filled_by(plan.int_at("birds.size"), i => plan.text_at("birds.{i}.outcome")).join(" ")
+}
+
+// Returns the names of the birds in a race or a training flight, in alphabetical order.
+pub fn fliers(report: Reply) -> List<Text> {
+  List.filled_by(report.int_at("birds.size"), i => report.text_at("birds.{i}.bird")).sorted()
+}
+
+// Returns the report of the training flight that a plan made.
+pub fn flight_of(member: TestClient, plan_path: Str) -> Reply {
+  member.get("/trainings/{member.get(plan_path).text_at("training")}")
+}

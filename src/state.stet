@@ -37,8 +37,12 @@ pub ReleaseIndexes is store.Indexes<Text, Release> {
   }
 }
 
-// Each key begins with the owner.
 pub data PlanIndexes {
+  // By time, and then 0 for a race or 1 for a training flight. A member's plans that tie are in the
+  // order of their ids, which is the order that they were made in.
+  due: store.Index<(Moment, Int)>,
+
+  // These begin with the owner.
   time: store.Index<(Text, Moment)>,
   waiting: store.Index<(Text, Moment)>,
   race: store.Index<(Text, Text)>,
@@ -47,8 +51,11 @@ pub data PlanIndexes {
 pub PlanIndexes is store.Indexes<(Text, Text), Plan> {
   fn add_keys(edit self, key: (Text, Text), plan: Plan) {
     @time.add((key.0, plan.at))
-    if plan.done is none { @waiting.add((key.0, plan.at)) }
     if plan.race is some(race) { @race.add_unique((key.0, race)) }
+    if plan.done is none {
+      @due.add((plan.at, if plan.race is none { 1 } else { 0 }))
+      @waiting.add((key.0, plan.at))
+    }
   }
 }
 
@@ -69,6 +76,11 @@ pub type State {
 pub State is store.Tables
 
 pub const database = saved_state.Database<State>.new()
+
+// How many of a member's birds are booked for a release. It reads nobody else's rows.
+pub fn State.team_size(self, owner: Str, release_id: Str) -> Int {
+  @birds.all().under(owner).values().count(bird => bird.booking?.release == release_id)
+}
 
 // Deletes a batch of a removed member's rows, and returns whether there may be more. The library
 // calls it as that member. The races that their birds flew stay, as they're the club's.
@@ -219,7 +231,9 @@ pub State is saved_state.Stored {
     // A member who leaves takes all of their plans with them.
     plans_stand = plans.all_changes(before.plans, ((owner, _), was, now) => match (was, now) {
       (none, some(added)) => added.done is none and tx.now < added.at
-      (some(_), some(_)) => false
+      (some(earlier), some(later)) => earlier.done is none
+        and later == Plan { ..earlier, done: later.done }
+        and later.at <= tx.now
       (some(removed), none) =>
         not lofts.has(owner) or (removed.done is none and tx.now < removed.at)
       (none, none) => true

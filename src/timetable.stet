@@ -1,9 +1,11 @@
-// Doing what falls due, strictly in order of time. jobs.when_due doesn't promise an order.
+// Carrying out plans and flying releases, strictly in order of time, since a plan goes by what
+// every earlier flight did to its birds. jobs.when_due doesn't promise an order.
 import tasks
 import server/http
 import server/rules
-import server/saved_state { Tx }
+import server/saved_state { Operator, Tx }
 import server/store
+import ./basketing
 import ./liberation
 import ./state { State, database }
 
@@ -12,20 +14,28 @@ const clock_check = 1s
 
 const retry_delay = 1s
 
-type Task = fly(release_id: Text)
+type Task = carry_out(owner: Text, plan_id: Text) | fly(release_id: Text)
 data Event { at: Moment, task: Task }
 
+// At one moment the plans come first, so that a race is flown with all of their birds.
 fn next_event(state: State) -> Event? {
+  flight = next_flight(state)
+  ((owner, id), plan) = state.plans.all_by(it => it.due).limit(1).to_list().pop() else return flight
+  if flight is some(earlier) and earlier.at < plan.at { return flight }
+  Event { at: plan.at, task: :carry_out(owner, id) }
+}
+
+fn next_flight(state: State) -> Event? {
   (id, release) = try state.releases.all_by(it => it.due).limit(1).to_list().pop()
   Event { at: release.at, task: :fly(id) }
 }
 
 // What fell due while the server was down is done when it starts, as of its own time.
 pub fn add_job(edit router: http.Router<Text>) {
-  router.background(() => {
+  database.background(edit router, operator => {
     var is_failing = false
     while tasks.may_wait() {
-      do_or_await_next() catch e {
+      do_or_await_next(operator) catch e {
         if not is_failing and tasks.may_wait() { Log.line("the timetable is held up: {e}") }
         is_failing = true
         _ = tasks.sleep(retry_delay)
@@ -37,7 +47,7 @@ pub fn add_job(edit router: http.Router<Text>) {
   })
 }
 
-fn do_or_await_next() {
+fn do_or_await_next(operator: Operator) {
   next = store.read_state(database.state(), state => next_event(state))
 
   // A change's time is in whole milliseconds.
@@ -45,15 +55,20 @@ fn do_or_await_next() {
   if time_left > 0s {
     _ = wait_until(min(time_left, clock_check), state => next_event(state) != next)
   } else {
-    database.change(rules.no_caller(), (state, tx) => do_next(edit state, tx))
+    database.change(rules.no_caller(), (state, tx) => do_next(edit state, edit tx, operator))
   }
 }
 
-fn do_next(edit state: State, tx: Tx) {
+fn do_next(edit state: State, edit tx: Tx, operator: Operator) {
   event = next_event(state) else return
   if tx.now < event.at { return }
 
   match event.task {
+    :carry_out(owner, id) => {
+      // A plan acts for its owner, so it's held to the same rules as a booking by hand.
+      tx.act_for(operator, owner)
+      basketing.carry_out(edit state, owner, id, training_id: tx.new_id())
+    }
     :fly(id) => liberation.liberate(edit state, id, seed: Random.below(Int.max_value()))
   }
 }

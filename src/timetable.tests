@@ -1,20 +1,42 @@
 import server/scenarios { day, hour, move_clock, set_disk_fault, wait }
+import ./plan { Plan }
 import ./release { Release }
 import ./scenes { add_bird, member_at, status_of, train, with_server }
 
 const monday = Moment.epoch() + 1000h
 const tuesday = "2027-03-02T10:00:00Z"
 
-test "releases are flown in order of time, and none of them early" {
+test "things are done in order of time, and at one moment race plans, training plans and flights" {
   var state = State {}
   for (id, delay) in [("a", 2h), ("b", 0h), ("c", 1h + 1us), ("d", 1h)] {
     state.releases.insert(id, Release { kind: :race, site: :halle, at: monday + delay })
   }
 
-  for id in ["b", "d", "c", "a", "a"] {
-    expect next_event(state)?.task == :fly(id)
-    do_next(edit state, saved_state.fake_tx("", monday + 2h - 1ms))
+  training = Plan { site: :halle, at: monday + 1h, race: none, birds: [] }
+  for (id, plan) in [
+    ("p0", Plan { ..training, at: monday + 1h + 2us }),
+    ("p1", training),
+    ("p2", training),
+    ("p3", Plan { ..training, race: "d" }),
+  ] {
+    state.plans.insert(("ann", id), plan)
   }
+
+  var order = List<Text>()
+  while next_event(state) is some(event) {
+    match event.task {
+      :carry_out(owner, id) => {
+        basketing.carry_out(edit state, owner, id, training_id: "t")
+        order.push(id)
+      }
+      :fly(id) => {
+        liberation.liberate(edit state, id, seed: 1)
+        order.push(id)
+      }
+    }
+  }
+
+  expect order == ["b", "p3", "p1", "p2", "d", "c", "p0", "a"]
 }
 
 test "a release that a full disk held up is flown once there's room" with scenarios {

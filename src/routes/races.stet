@@ -6,13 +6,11 @@ import server/http { Created, Reply, Request, Response, SignedIn }
 import server/verbs { Verbs }
 import /src/bird { Booking }
 import /src/calendar { Fixture, Season }
-import /src/release { Release }
+import /src/release { Release, max_entries_per_loft }
 import /src/state { State, database }
 import ./booking
 import ./reports { Report, Summary }
 import ./tracks { TrackView }
-
-const max_entries_per_loft = 10
 
 pub fn add_routes(edit router: http.Router<Text>) {
   router.read("GET /races", list)
@@ -23,7 +21,7 @@ pub fn add_routes(edit router: http.Router<Text>) {
   router.write("DELETE /races/:day/entries/:bird", withdraw)
 }
 
-// A race is saved with its first entry. Until then it's only in the calendar.
+// A race is saved with its first entry, by hand or by plan. Until then it's only in the calendar.
 pub fn race_of(state: State, fixture: Fixture) -> Release {
   race = state.releases.get(fixture.id())
     else Release { kind: :race, site: fixture.site, at: fixture.at }
@@ -86,8 +84,7 @@ fn add_entry(caller: SignedIn<Text>, request: Request, day: Date, new: NewEntry)
     }
 
     booking.book(edit state, tx, new.bird, Booking { release: id, at: race.at })
-    own_birds = state.birds.all().under(tx.user_id).values()
-    if own_birds.count(bird => bird.booking?.release == id) > max_entries_per_loft {
+    if state.team_size(tx.user_id, id) > max_entries_per_loft {
       fail error.conflict("Your loft has entered all the birds that it may.", code: "team_full")
     }
 
