@@ -82,6 +82,10 @@ pub fn State.team_size(self, owner: Str, release_id: Str) -> Int {
   @birds.all().under(owner).values().count(bird => bird.booking?.release == release_id)
 }
 
+fn State.overdue_plans(self, owner: Str, now: Moment) -> Int {
+  @plans.all_by(it => it.waiting).under(owner).through((owner, now)).count()
+}
+
 // Deletes a batch of a removed member's rows, and returns whether there may be more. The library
 // calls it as that member. The races that their birds flew stay, as they're the club's.
 pub fn State.remove_member(edit self, edit tx: Tx, _member_id: Str) -> Bool {
@@ -242,6 +246,17 @@ pub State is saved_state.Stored {
     kept_plans_stand =
       tx.keeps_rule("a plan is made or canceled before its time, and done once", plans_stand)
     proved require kept_plans_stand
+
+    // A new bird is in no plan, and a member who has left has no loft.
+    waits_for_plans = birds.all_changes(before.birds, ((owner, _), was, _) => {
+      owner != tx.user_id
+        or was is none
+        or not lofts.has(owner)
+        or before.overdue_plans(owner, tx.now) == 0
+        or after.overdue_plans(owner, tx.now) < before.overdue_plans(owner, tx.now)
+    })
+
+    tx.guard_rule("while a plan is overdue, only plans change its owner's birds", waits_for_plans)
 
     // This one is only proved, as testing it would read every track of a race again.
     if not tx.skips_proof {

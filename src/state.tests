@@ -1,5 +1,6 @@
 // These tests break each rule in `State.rules` on purpose. The routes never do, so nothing else
 // would notice if a rule were weakened or removed.
+import ./basketing { carry_out }
 import ./bird { Booking }
 import ./geography { Point, clubhouse }
 import ./liberation { liberate }
@@ -229,6 +230,20 @@ test "a plan is made or canceled before its time, and done once" {
     expect broken_rule(club_planning(was), "ann", state => state.plans.put(("ann", "p"), now))
       == rule
   }
+}
+
+test "while a plan is overdue, only plans change its owner's birds" {
+  rule = "while a plan is overdue, only plans change its owner's birds"
+  for (delay, expected) in [(1ms, ""), (0ms, rule)] {
+    var before = club_planning(plan_at(Moment.epoch() + delay))
+    before.releases.insert("r", Release { kind: :race, site: :halle, at: Moment.epoch() + 1h })
+    expect broken_rule(before, "ann", state => state.birds.remove(("ann", "blue"))) == expected
+    expect broken_rule(before, "ann", state => rebook(edit state, "r", Moment.epoch() + 1h))
+      == expected
+  }
+
+  due = club_planning(plan_at(Moment.epoch()))
+  expect broken_rule(due, "ann", state => carry_out(edit state, "ann", "p", training_id: "t")) == ""
 }
 
 test "a removed member's rows are deleted, apart from races, and nobody else's are" {

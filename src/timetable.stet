@@ -53,7 +53,7 @@ fn do_or_await_next(operator: Operator) {
   // A change's time is in whole milliseconds.
   time_left = if next is some(event) { event.at.round_up(1ms) - Clock.now() } else { forever }
   if time_left > 0s {
-    _ = wait_until(min(time_left, clock_check), state => next_event(state) != next)
+    _ = wait_for(min(time_left, clock_check), state => next_event(state) != next)
   } else {
     database.change(rules.no_caller(), (state, tx) => do_next(edit state, edit tx, operator))
   }
@@ -67,14 +67,33 @@ fn do_next(edit state: State, edit tx: Tx, operator: Operator) {
     :carry_out(owner, id) => {
       // A plan acts for its owner, so it's held to the same rules as a booking by hand.
       tx.act_for(operator, owner)
-      basketing.carry_out(edit state, owner, id, training_id: tx.new_id())
+      carry_out_unless_gone(edit state, edit tx, id)
     }
     :fly(id) => liberation.liberate(edit state, id, seed: Random.below(Int.max_value()))
   }
 }
 
+// A member's rows are deleted after their account, and the server may stop in between. Leaving
+// waits for any plan that's due, so a member who's gone had left before this one's time.
+fn carry_out_unless_gone(edit state: State, edit tx: Tx, id: Str) {
+  if tx.members.get(tx.user_id) is none {
+    _ = state.remove_member(edit tx, copy tx.user_id)
+  } else {
+    training_id = tx.new_id()
+    basketing.carry_out(edit state, tx.user_id, id, training_id)
+  }
+}
+
+// Whether the time of one of the member's plans has come, and the timetable has yet to pass it.
+// Then the plan is still to be carried out, or its birds to be flown.
+pub fn is_behind(state: State, owner: Str, now: Moment) -> Bool {
+  own = state.plans.all_by(it => it.time).under(owner).through((owner, now))
+  latest = own.reversed().limit(1).values().pop() else return false
+  next_event(state) is some(event) and event.at <= latest.at
+}
+
 // Returns false if the time runs out first.
-fn wait_until(time_limit: Duration, test: fn(State) -> Bool) -> Bool {
+pub fn wait_for(time_limit: Duration, test: fn(State) -> Bool) -> Bool {
   deadline = Clock.monotonic() + time_limit
   while not store.read_state(database.state(), state => test(state)) {
     news = database.watch(state => test(state))

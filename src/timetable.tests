@@ -1,7 +1,12 @@
-import server/scenarios { day, hour, move_clock, set_disk_fault, wait }
-import ./plan { Plan }
+import json
+import server/scenarios { TestClient, day, hour, kill, move_clock, set_disk_fault, start, wait }
+import ./bird { Bird }
+import ./plan { Pick, Plan }
 import ./release { Release }
-import ./scenes { add_bird, member_at, status_of, train, with_server }
+import ./scenes {
+  add_bird, enter, first_race, fliers, flight_of, member_at, moment, outcomes, path_of, plan_race,
+  plan_training, status_of, train, wait_until, with_server,
+}
 
 const monday = Moment.epoch() + 1000h
 const tuesday = "2027-03-02T10:00:00Z"
@@ -39,6 +44,15 @@ test "things are done in order of time, and at one moment race plans, training p
   expect order == ["b", "p3", "p1", "p2", "d", "c", "p0", "a"]
 }
 
+test "the plan of a member who has left is deleted, and not carried out" {
+  var state = State {}, tx = saved_state.fake_tx("ann", monday)  // This has no members.
+  state.birds.insert(("ann", "blue"), Bird("Blue", :stayer, :bold))
+  birds: List<Pick> = [Pick { bird_id: "blue", bird_name: "Blue" }]
+  state.plans.insert(("ann", "p"), Plan { site: :halle, at: monday, race: "r", birds })
+  carry_out_unless_gone(edit state, edit tx, "p")
+  expect state.plans.size() == 0 and state.releases.size() == 0
+}
+
 test "a release that a full disk held up is flown once there's room" with scenarios {
   with_server(() => {
     ann = member_at("ann", 0, 0)
@@ -62,5 +76,142 @@ test "a release is flown when the clock is set past its time" with scenarios {
     move_clock(day + 3 * hour)
     wait(2s)
     expect status_of(ann, blue) == "resting"
+  })
+}
+
+const sunday_evening = "2027-03-07T20:00:00Z"
+
+test "what fell due while the server was down is done in order, as of its own time" with scenarios {
+  with_server(() => {
+    (ann, bob) = (member_at("ann", 3000, 4000), member_at("bob", 0, 0))
+    (a, b, c) = (add_bird(ann, "A"), add_bird(ann, "B"), add_bird(ann, "C"))
+    times = ["10:00", "10:05", "12:00", "13:00"].map(at => "2027-03-01T{at}:00.000Z")
+    teams: List<List<Text>> = [[a], [a, b], [a, c], [a]]
+    plans = List.filled_by(4, i => path_of(plan_training(ann, teams[i], times[i])))
+    expect plan_race(ann, [a]).status() == 201
+    expect enter(bob, first_race, add_bird(bob, "Bob's")).status() == 201
+
+    wait_until("2027-03-01T09:30:00Z")
+    kill()
+    wait_until(sunday_evening)
+    start([])
+    expect train(ann, [a], "zaventem").text_at("error") == "bird_resting"
+    expect plans.map(plan => outcomes(ann, plan))
+      == ["released", "away released", "resting released", "resting"]
+    for i, name in ["A", "B", "C"] {
+      flight = flight_of(ann, plans[i])
+      expect flight.text_at("release_at") == times[i] and fliers(flight) == [name]
+    }
+
+    expect fliers(bob.get(first_race)) == ["A", "Bob's"]
+
+    paths: List<Text> = ["/plans", "/trainings", "/birds", first_race]
+    before = paths.map(path => ann.get(path).body)
+    start([])
+    wait(1m)
+    expect paths.map(path => ann.get(path).body) == before
+  })
+}
+
+type Request = train | enter | retire | cancel_training | withdraw
+
+// Each request would change what the plan releases. Returns its outcomes and the reply's status.
+fn meddle(request: Request, let_time_pass: fn()) -> (Text, Int) {
+  ann = member_at("ann", 3000, 4000)
+  (a, b, c) = (add_bird(ann, "A"), add_bird(ann, "B"), add_bird(ann, "C"))
+  training = train(ann, [b], "halle", sunday_evening).text_at("id")
+  expect enter(ann, first_race, c).status() == 201
+  plan = path_of(plan_training(ann, [a, b, c], tuesday))
+
+  let_time_pass()
+  reply = match request {
+    :train => train(ann, [a], "halle")
+    :enter => enter(ann, first_race, a)
+    :retire => ann.delete("/birds/{a}")
+    :cancel_training => ann.delete("/trainings/{training}")
+    :withdraw => ann.delete("{first_race}/entries/{c}")
+  }
+
+  wait(2s)
+  (outcomes(ann, plan), reply.status())
+}
+
+fn late_status(request: Request) -> Int {
+  if request is :cancel_training | :withdraw { 204 } else { 409 }
+}
+
+test "a request that comes before the timetable has caught up doesn't change a plan"
+    with scenarios {
+  with_server(() => {
+    request = each(Request.all)
+    expect meddle(request, () => move_clock(moment(tuesday) + 1m - Clock.now()))
+      == ("released booked booked", late_status(request))
+  })
+}
+
+test "a bird that's retired as its plan falls due is retired in time, or else flies"
+    with scenarios {
+  with_server(() => {
+    ann = member_at("ann", 3000, 4000)
+    a = add_bird(ann, "A")
+    plan = path_of(plan_training(ann, [a], tuesday))
+    early_by = each(0ms, 1ms, 3ms)
+    wait(moment(tuesday) - early_by - Clock.now())
+    status = simulate(only: [], () => ann.delete("/birds/{a}").status())
+
+    wait(1s)
+    expect (status, outcomes(ann, plan)) is (204, "retired") | (409, "released")
+    expect status == 409 or early_by > 0s
+  })
+}
+
+test "while a full disk holds a plan up, its owner can't change its birds" with scenarios {
+  with_server(() => {
+    ann = member_at("ann", 3000, 4000)
+    a = add_bird(ann, "A")
+    plan = path_of(plan_training(ann, [a], tuesday))
+    set_disk_fault(:full)
+    wait(day + 3 * hour)
+    refused = ann.with_timeout(1m).delete("/birds/{a}")
+    expect refused.status() == 503 and refused.text_at("error") == "catching_up"
+    expect ann.delete(plan).status() == 409 and ann.get(plan).text_at("stage") == "waiting"
+
+    set_disk_fault(:ok)
+    expect ann.delete("/birds/{a}").text_at("error") == "bird_resting"
+    expect outcomes(ann, plan) == "released"
+  })
+}
+
+fn leave(member: TestClient, name: Str) -> scenarios.Reply {
+  member.call("DELETE", "/me", json.object().put("password", "{name} password").finish())
+}
+
+test "a member who leaves after a race's time is in it, even if it's overdue" with scenarios {
+  with_server(() => {
+    (bob, cas) = (member_at("bob", 0, 0), member_at("cas", 3000, 4000))
+    expect plan_race(cas, [add_bird(cas, "C")]).status() == 201
+    move_clock(moment(sunday_evening) - Clock.now())
+    expect leave(cas, "cas").status() == 204
+    wait(2s)
+    expect fliers(bob.get(first_race)) == ["C"]
+  })
+}
+
+test "a member who leaves before a race's time isn't in it, whenever the server stops"
+    with scenarios {
+  with_server(() => {
+    (bob, cas) = (member_at("bob", 0, 0), member_at("cas", 3000, 4000))
+    expect plan_race(cas, [add_bird(cas, "C")]).status() == 201
+    set_disk_fault(:slow(100ms))
+    expect leave(cas, "cas").status() == 204
+    scenarios.power_loss()
+    set_disk_fault(:ok)
+    wait_until(sunday_evening)
+    simulate(only: [], () => {
+      start([])
+      wait(2s)
+    })
+
+    expect fliers(bob.get(first_race)) == [] and bob.get("/lofts").int_at("lofts.size") == 1
   })
 }

@@ -7,6 +7,7 @@ import server/members
 import server/verbs { Verbs }
 import /src/admission { Admission }
 import /src/state { database, State }
+import ./booking
 
 pub fn add_routes(edit router: http.Router<Text>) {
   router.write("POST /logout", log_out)
@@ -55,5 +56,6 @@ fn log_out(caller: SignedIn<Text>, request: Request) -> Response {
 // Ten minutes after logging in, a member has to send their password to do this.
 fn leave(caller: SignedIn<Text>, request: Request) -> Response {
   password = account.password_if_sent(request)
+  booking.wait_for_plans(caller.id)  // Birds that were due to race before they left still do.
   members.delete_account(request, caller, password, database, password_grace: 600s)
 }

@@ -77,7 +77,7 @@ fn show(caller: SignedIn<Text>, request: Request, id: Str) -> BirdView {
 }
 
 fn retire(caller: SignedIn<Text>, request: Request, id: Str) -> Response {
-  database.write(request, caller, (state, tx) => {
+  booking.write(request, caller, (state, tx) => {
     status = error.found(state.birds.get((tx.user_id, id))).status(tx.now)
     if status is not :ready { fail booking.refusal(status) }
 

@@ -1,8 +1,49 @@
 // Booking birds and withdrawing them, for training flights and races alike.
 import error
+import tasks
+import server/http { Request, Response, SignedIn }
 import server/saved_state { Tx }
 import /src/bird { Booking, Status }
-import /src/state { State }
+import /src/state { State, database }
+import /src/timetable
+
+const patience = 10s
+const retry_delay = 20ms
+
+// Makes a change that books, withdraws or retires the caller's birds. It goes after any of their
+// plans whose time has come, so that it can't change which birds those release.
+pub fn write(
+  request: Request,
+  caller: SignedIn<Text>,
+  change: saved_state.Edit<State, Response>,
+) -> Response {
+  deadline = Clock.monotonic() + patience
+  loop {
+    return database.write(request, caller, (state, tx) => {
+      if timetable.is_behind(state, tx.user_id, tx.now) {
+        tx.rollback()  // so that this request may write again
+        fail catching_up()
+      }
+
+      change(edit state, edit tx)
+    }) catch error.Error(e) {
+      if e.client_code() != "catching_up" or Clock.monotonic() >= deadline { fail e }
+      if tasks.sleep(retry_delay) is not :woke { fail e }
+      continue
+    }
+  }
+}
+
+// For a change that a library makes. It waits until each of the member's plans whose time has come
+// has released its birds.
+pub fn wait_for_plans(owner: Str) {
+  now = Clock.now()
+  if not timetable.wait_for(patience, state => not timetable.is_behind(state, owner, now)) {
+    fail catching_up()
+  }
+}
+
+fn catching_up() -> error.Error { error.unavailable("a plan is overdue", code: "catching_up") }
 
 // Fails unless the caller has this bird, and it's ready.
 pub fn book(edit state: State, tx: Tx, bird_id: Str, take booking: Booking) {

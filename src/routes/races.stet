@@ -71,7 +71,7 @@ data NewEntry is Json { bird: Text }
 
 fn add_entry(caller: SignedIn<Text>, request: Request, day: Date, new: NewEntry) -> Response {
   fixture = fixture_on(day)
-  database.write(request, caller, (state, tx) => {
+  booking.write(request, caller, (state, tx) => {
     (id, race) = (fixture.id(), race_of(state, fixture))
 
     // A race can have an outcome before its time if the machine's clock has been set back.
@@ -95,7 +95,7 @@ fn add_entry(caller: SignedIn<Text>, request: Request, day: Date, new: NewEntry)
 
 fn withdraw(caller: SignedIn<Text>, request: Request, day: Date, bird: Str) -> Response {
   fixture = fixture_on(day)
-  database.write(request, caller, (state, tx) => {
+  booking.write(request, caller, (state, tx) => {
     if race_of(state, fixture).at <= tx.now {
       fail error.conflict("The birds have been released.", code: "released")
     }

@@ -39,7 +39,7 @@ pub type Team = List<Text>
 data NewTraining is Json { birds: Team, site: Landmark, release_at: Timestamp? = none }
 
 fn plan(caller: SignedIn<Text>, request: Request, new: NewTraining) -> Response {
-  database.write(request, caller, (state, tx) => {
+  booking.write(request, caller, (state, tx) => {
     at = new.release_at?.moment() else tx.now
     if at < tx.now { fail in_the_past() }
     check_site(state, tx.user_id, new.site)
@@ -102,7 +102,7 @@ fn show_track(caller: SignedIn<Text>, request: Request, id: Str, bird: Str) -> T
 }
 
 fn cancel(caller: SignedIn<Text>, request: Request, id: Str) -> Response {
-  database.write(request, caller, (state, tx) => {
+  booking.write(request, caller, (state, tx) => {
     release = own_training(state, tx.user_id, id)
     if release.outcome is not none or release.at <= tx.now {
       fail error.conflict("The birds have been released.", code: "released")
