@@ -39,7 +39,8 @@ fn add_routes(edit router: http.Router<Text>) {
   router.health("/healthz", () => true)
 }
 
-fn sign_in(request: http.SignInRequest) -> auth.SignIn<Text> {
+fn sign_in(request: http.SignInRequest, started: Moment) -> auth.SignIn<Text> {
+  timetable.wait_for_backlog(started)
   members.identify_caller(request, database.members())
 }
 
@@ -60,6 +61,8 @@ pub fn main() {
   http_config.validate(host)
   with settings.Given = settings.give(who_may_join),
       saved_state.Store = saved_state_disk.open(database) {
+    started = Clock.now()
+
     // Up to four cores serve requests. They share what's provided above, and each has its own
     // copy of anything that's created inside this call.
     cores.each(config.core_count(port), _ => {
@@ -67,7 +70,7 @@ pub fn main() {
         host,
         port,
         http_config,
-        sign_in,
+        request => sign_in(request, started),
         http.coded_errors,
         add_routes,
         store: database.upkeep(),

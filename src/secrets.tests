@@ -7,14 +7,14 @@ import bytes { Bytes }
 import json
 import sim
 import server/scenarios {
-  TestClient, anonymous, day, fill_in_path, hour, kill, minute, run_command, served_routes, start,
-  wait,
+  TestClient, anonymous, day, fill_in_path, hour, kill, minute, run_command, served_routes,
+  set_disk_fault, start, wait,
 }
 import ./destiny
 import ./main
 import ./scenes {
-  add_bird, enter, first_race, member_at, plan_race, plan_training, second_race, train,
-  wait_for_first_race,
+  add_bird, enter, first_race, fliers, member_at, outcomes, path_of, plan_race, plan_training,
+  second_race, train, wait_for_first_race,
 }
 
 with scenarios
@@ -184,6 +184,50 @@ test "an entry that was withdrawn is still secret after the release" {
   expect_same(play(() => race_with_no_birds(true)).told, play(() => race_with_no_birds(false)).told)
 }
 
+// Ann's bird is resting for the race, and Cas leaves on Tuesday, so no planned bird is in it.
+fn race_that_plans_leave_empty(is_planned: Bool, plan_ids: [Text]) -> World {
+  (ann, bo, cas) = (member_at("ann", 3000, 4000), member_at("bo", 0, 0), member_at("cas", 0, 0))
+  (a, c) = (add_bird(ann, "A"), add_bird(cas, "C"))
+  var world = World { birds: [a, c], others: copy plan_ids }
+  if is_planned {
+    plans = [
+      plan_training(ann, [a], "2027-03-07T04:00:00Z"),
+      plan_race(ann, [a]),
+      plan_race(cas, [c]),
+    ]
+    world.others = plans.map(plan => plan.text_at("id"))
+    expect bo.get(path_of(plans[1])).status() == 404
+      and bo.delete(path_of(plans[1])).status() == 404
+    expect plan_race(bo, [a]).status() == 404 and bo.get("/plans").int_at("plans.size") == 0
+  }
+
+  wait(day)
+  expect cas.call("DELETE", "/me", `{"password":"cas password"}`).status() == 204
+  wait_for_first_race(early_by: minute)
+  world.told = ask(bo, ["GET"], world.others + race_days, "")
+
+  // He looks again while the race's plan is overdue, and tries everything once it's done.
+  set_disk_fault(:full, optional: true)
+  wait(2 * minute)
+  world.told.append(ask(bo, ["GET"], world.others + race_days, ""))
+  set_disk_fault(:ok)
+  wait(minute)
+  if is_planned {
+    expect outcomes(ann, "/plans/{world.others[1]}") == "resting"
+  }
+
+  expect fliers(bo.get(first_race)) == [] and not bo.get(first_race).contains("wind")
+  expect bo.get("/standings").int_at("standings.size") == 0
+  world.told.append(ask_everything(bo, world.birds, world.others))
+  world
+}
+
+test "a plan that races no bird is secret before, at and after the race" {
+  set_time_limit(120s)
+  planned = play(() => race_that_plans_leave_empty(true, []))
+  expect_same(planned.told, play(() => race_that_plans_leave_empty(false, planned.others)).told)
+}
+
 // Returns what Ann and Bo are told while a race and a training flight are in the air, and then
 // how those end.
 fn during_flights(since_release: Duration, has_other_future: Bool) -> World {
@@ -195,12 +239,17 @@ fn during_flights(since_release: Duration, has_other_future: Bool) -> World {
   expect enter(bo, first_race, birds[1]).status() == 201
   training = train(ann, [birds[2]], "noyon", "2027-03-07T08:00:00Z").text_at("id")
 
+  // One plan falls due while her birds are out, and the other once they may or may not have rested.
+  plans = ["2027-03-07T08:05:00Z", "2027-03-13T08:00:00Z"].map(at => {
+    plan_training(ann, [birds[0], birds[2]], at).text_at("id")
+  })
+
   kill()
   wait_for_first_race()
   wait(since_release)
   expect run_command("", program: if has_other_future { "other" } else { "real" }).exit_code == 0
   start([])
-  told = ask_everything(ann, birds, [training]) + ask_everything(bo, birds, [training])
+  told = ask_everything(ann, birds, plans + [training]) + ask_everything(bo, birds, [training])
 
   wait(3 * day)
   ending =

@@ -13,6 +13,7 @@ import ./state { State, database }
 const clock_check = 1s
 
 const retry_delay = 1s
+const backlog_patience = 5s
 
 type Task = carry_out(owner: Text, plan_id: Text) | fly(release_id: Text)
 data Event { at: Moment, task: Task }
@@ -90,6 +91,35 @@ pub fn is_behind(state: State, owner: Str, now: Moment) -> Bool {
   own = state.plans.all_by(it => it.time).under(owner).through((owner, now))
   latest = own.reversed().limit(1).values().pop() else return false
   next_event(state) is some(event) and event.at <= latest.at
+}
+
+// Whether a plan that's still to be carried out may put a bird in the race at this time. One that's
+// sure not to doesn't count, as nobody else may know of it.
+pub fn may_fill_race(state: State, at: Moment) -> Bool {
+  for row in state.plans.all_by(it => it.due).under((at, 0)) {
+    (owner, _) = row.key()
+    for pick in row.value().birds {
+      bird = state.birds.get((owner, pick.bird_id)) else continue
+      flies_earlier = bird.booking is some(booking) and booking.at < at
+      if flies_earlier or bird.status(at) is :ready { return true }
+    }
+  }
+
+  false
+}
+
+// So that nobody is shown the club as it was when the server stopped, this waits for what fell due
+// before it started. If that's slow or fails, requests go on without it.
+pub fn wait_for_backlog(started: Moment) {
+  time_left = started + backlog_patience - Clock.now()
+  if 0s < time_left <= backlog_patience {
+    _ = wait_for(
+      time_left,
+      state => next_event(state).map(event => event.at <= started) != true,
+    ) catch _ {
+      false
+    }
+  }
 }
 
 // Returns false if the time runs out first.

@@ -215,3 +215,38 @@ test "a member who leaves before a race's time isn't in it, whenever the server 
     expect fliers(bob.get(first_race)) == [] and bob.get("/lofts").int_at("lofts.size") == 1
   })
 }
+
+test "the first read after a start shows what fell due before it" with scenarios {
+  with_server(() => {
+    ann = member_at("ann", 3000, 4000)
+    a = add_bird(ann, "A")
+    for date in 2..=5 {
+      _ = path_of(plan_training(ann, [a], "2027-03-0{date}T10:00:00Z"))
+    }
+
+    expect plan_race(ann, [a]).status() == 201
+    kill()
+    wait_until(sunday_evening)
+    set_disk_fault(:slow(20ms))
+    start([])
+    expect fliers(ann.get(first_race)) == ["A"]
+  })
+}
+
+test "a race isn't finished while a planned bird may still fly in it" with scenarios {
+  with_server(() => {
+    (ann, bob) = (member_at("ann", 3000, 4000), member_at("bob", 0, 0))
+    a = add_bird(ann, "A")
+    expect plan_race(ann, [a]).status() == 201
+    if each(true, false) { expect train(ann, [a], "zaventem", tuesday).status() == 201 }
+    set_disk_fault(:full)
+    wait_until(sunday_evening)
+    expect bob.get(first_race).text_at("stage") == "flying"
+    expect bob.get("/races").text_at("races.13.stage") == "flying"
+
+    set_disk_fault(:ok)
+    wait(2s)
+    expect bob.get(first_race).text_at("stage") == "finished"
+    expect fliers(bob.get(first_race)) == ["A"]
+  })
+}

@@ -8,8 +8,9 @@ import /src/bird { Booking }
 import /src/calendar { Fixture, Season }
 import /src/release { Release, max_entries_per_loft }
 import /src/state { State, database }
+import /src/timetable
 import ./booking
-import ./reports { Report, Summary }
+import ./reports { Report, Stage, Summary }
 import ./tracks { TrackView }
 
 pub fn add_routes(edit router: http.Router<Text>) {
@@ -39,7 +40,9 @@ fn list(_: SignedIn<Text>, request: Request, wanted: Wanted) -> Program {
   season = wanted.season else calendar.season_at(now)
   database.read(request, state => {
     races = calendar.fixtures_of(season).map(fixture => {
-      reports.summary(state, fixture.id(), race_of(state, fixture), now)
+      race = race_of(state, fixture)
+      summary = reports.summary(state, fixture.id(), race, now)
+      Summary { ..summary, stage: stage_with_plans(state, race, summary.stage) }
     })
 
     Program { season, races }
@@ -47,7 +50,15 @@ fn list(_: SignedIn<Text>, request: Request, wanted: Wanted) -> Program {
 }
 
 fn report(state: State, viewer: Str, fixture: Fixture, now: Moment) -> Report {
-  reports.report(state, viewer, fixture.id(), race_of(state, fixture), now)
+  race = race_of(state, fixture)
+  shown = reports.report(state, viewer, fixture.id(), race, now)
+  Report { ..shown, stage: stage_with_plans(state, race, shown.stage) }
+}
+
+// A race that has no birds at its time isn't over while a plan may still put some in it.
+fn stage_with_plans(state: State, race: Release, stage: Stage) -> Stage {
+  is_empty = stage is :finished and race.outcome is none
+  if is_empty and timetable.may_fill_race(state, race.at) { :flying } else { stage }
 }
 
 fn show_next(caller: SignedIn<Text>, request: Request) -> Report {
