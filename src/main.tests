@@ -4,8 +4,8 @@ import server/access_test { Customer }
 import server/request_search
 import server/scenarios { day, hour, move_clock, power_loss, start, wait }
 import ./scenes {
-  add_bird, enter, first_race, log_in, member_at, plan_race, plan_training, second_race, sign_up,
-  status_of, train, wait_for_first_race, with_server,
+  add_bird, enter, first_race, fliers, flight_of, log_in, member_at, outcomes, path_of, plan_race,
+  plan_training, second_race, sign_up, status_of, train, wait_for_first_race, with_server,
 }
 
 with scenarios
@@ -137,6 +137,35 @@ test "whatever fails, an acknowledged entry flies, and the result never changes"
     start([])
     wait(hour)
     expect members[0].get(first_race).body == race.body
+  })
+}
+
+test "whatever fails, each plan is carried out once, with the birds that were ready" {
+  set_time_limit(5m)
+  with_server(() => {
+    (ann, bo) = (member_at("ann", 0, 0), member_at("bo", 9000, 9000))
+    (a, b, c) = (add_bird(ann, "A"), add_bird(ann, "B"), add_bird(bo, "C"))
+    training = path_of(plan_training(ann, [a, b], "2027-03-07T08:00:00Z"))
+    (anns, bos) = (path_of(plan_race(ann, [a])), path_of(plan_race(bo, [c])))
+    wait_for_first_race(early_by: 2s)
+    late = simulate(() => {
+      wait(1s + 1ms)  // A long wait can end up to a millisecond early.
+      ann.with_timeout(1m).delete("/birds/{b}")
+    })
+
+    expect late.end is not :status(204)
+    wait(4 * hour)
+    expect outcomes(ann, training) == "away released" and fliers(flight_of(ann, training)) == ["B"]
+    expect outcomes(ann, anns) == "released" and outcomes(bo, bos) == "released"
+    expect fliers(bo.get(first_race)) == ["A", "C"]
+    expect ann.get("/trainings").int_at("trainings.size") == 1
+
+    paths: List<Text> = ["/plans", "/trainings", first_race]
+    before = paths.map(path => ann.get(path).body)
+    power_loss()
+    start([])
+    wait(hour)
+    expect paths.map(path => ann.get(path).body) == before
   })
 }
 

@@ -17,6 +17,13 @@ pub data Done { fates: List<Fate>, training: Text? }
 // of preference.
 pub data Plan { site: Landmark, at: Moment, race: Text?, birds: List<Pick>, done: Done? = none }
 
+// Plans go in order of time, and at one moment those for the race go first.
+pub fn Plan.turn(self) -> (Moment, Int) {
+  if @race is none { (@at, 1) } else { race_turn(@at) }
+}
+
+pub fn race_turn(at: Moment) -> (Moment, Int) { (at, 0) }
+
 // What becomes of each of the plan's birds. Pass them as they are at its time, with none for one
 // that's retired, and the number that the loft has entered by hand in its race.
 pub fn Plan.fates(self, birds: [Bird?], entered: Int) -> List<Fate> {

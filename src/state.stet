@@ -7,7 +7,7 @@ import ./geography { is_distance }
 import ./landmark { Landmark }
 import ./loft { Loft }
 import ./plan { Plan }
-import ./release { Entry, Flight, Release }
+import ./release { Entry, Flight, Release, max_entries_per_loft }
 import ./track { Fix, overlooks_nothing, passes, recognizes_only }
 
 pub const max_lofts = 200
@@ -38,8 +38,7 @@ pub ReleaseIndexes is store.Indexes<Text, Release> {
 }
 
 pub data PlanIndexes {
-  // By time, and then 0 for a race or 1 for a training flight. A member's plans that tie are in the
-  // order of their ids, which is the order that they were made in.
+  // By turn. A member's plans that tie are in the order of their ids, which they were made in.
   due: store.Index<(Moment, Int)>,
 
   // These begin with the owner.
@@ -53,7 +52,7 @@ pub PlanIndexes is store.Indexes<(Text, Text), Plan> {
     @time.add((key.0, plan.at))
     if plan.race is some(race) { @race.add_unique((key.0, race)) }
     if plan.done is none {
-      @due.add((plan.at, if plan.race is none { 1 } else { 0 }))
+      @due.add(plan.turn())
       @waiting.add((key.0, plan.at))
     }
   }
@@ -257,6 +256,30 @@ pub State is saved_state.Stored {
     })
 
     tx.guard_rule("while a plan is overdue, only plans change its owner's birds", waits_for_plans)
+
+    plans_in_order = plans.all_changes(before.plans, (_, _, now) => {
+      plan = now else return true
+      plan.done is none
+        or (before.releases.all_by(it => it.due).before(plan.at).limit(1).count() == 0
+          and plans.all_by(it => it.due).before(plan.turn()).limit(1).count() == 0)
+    })
+
+    flights_in_order = releases.all_changes(before.releases, (_, _, now) => {
+      release = now else return true
+      release.outcome is none
+        or plans.all_by(it => it.due).through(release.at).limit(1).count() == 0
+    })
+
+    tx.guard_rule("plans and flights go in order of time", plans_in_order and flights_in_order)
+
+    teams_fit = birds.all_changes(before.birds, ((owner, _), was, now) => {
+      booking = now?.booking else return true
+      was?.booking == booking
+        or releases.get(booking.release)?.kind != :race
+        or after.team_size(owner, booking.release) <= max_entries_per_loft
+    })
+
+    tx.guard_rule("a loft races at most 10 birds", teams_fit)
 
     // This one is only proved, as testing it would read every track of a race again.
     if not tx.skips_proof {

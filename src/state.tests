@@ -246,6 +246,39 @@ test "while a plan is overdue, only plans change its owner's birds" {
   expect broken_rule(due, "ann", state => carry_out(edit state, "ann", "p", training_id: "t")) == ""
 }
 
+test "plans and flights go in order of time" {
+  (now, rule) = (Moment.epoch(), "plans and flights go in order of time")
+  for (delay, plan_rule, flight_rule) in [(-1ms, rule, ""), (0ms, "", rule)] {
+    var before = club_planning(plan_at(now))
+    before.releases.insert("r", Release { kind: :race, site: :halle, at: now + delay })
+    expect broken_rule(before, "ann", state => carry_out(edit state, "ann", "p", "t")) == plan_rule
+    expect broken_rule(before, "", state => liberate(edit state, "r", seed: 1)) == flight_rule
+  }
+
+  var before = club_planning(plan_at(now))
+  before.plans.insert(("ann", "first"), each(plan_at(now - 1ms), Plan {
+    ..plan_at(now),
+    race: "r",
+  }))
+
+  expect broken_rule(before, "ann", state => carry_out(edit state, "ann", "first", "t")) == ""
+  expect broken_rule(before, "ann", state => carry_out(edit state, "ann", "p", "t")) == rule
+}
+
+test "a loft races at most 10 birds" {
+  (kind, at) = (each(Kind.race, Kind.training("ann")), Moment.epoch() + 1h)
+  var before = club(), booked = Bird("Mate", :stayer, :bold)
+  before.releases.insert("r", Release { kind, site: :halle, at })
+  expect booked.book(Booking { release: "r", at }, at)
+  for i in 0..9 { before.birds.insert(("ann", "{i}"), booked) }
+  before.birds.insert(("bo", "red"), booked)
+  expect broken_rule(before, "ann", state => rebook(edit state, "r", at)) == ""
+
+  before.birds.insert(("ann", "tenth"), booked)
+  expect broken_rule(before, "ann", state => rebook(edit state, "r", at))
+    == if kind is :race { "a loft races at most 10 birds" } else { "" }
+}
+
 test "a removed member's rows are deleted, apart from races, and nobody else's are" {
   kind: Kind = each(Kind.race, Kind.training("ann"))
   var state = club_after(kind), tx = saved_state.fake_tx("ann", Moment.epoch())

@@ -7,6 +7,7 @@ import server/saved_state { Operator, Tx }
 import server/store
 import ./basketing
 import ./liberation
+import ./plan { race_turn }
 import ./state { State, database }
 
 // A sleep doesn't notice when the clock is set, so the job looks at it this often.
@@ -96,7 +97,7 @@ pub fn is_behind(state: State, owner: Str, now: Moment) -> Bool {
 // Whether a plan that's still to be carried out may put a bird in the race at this time. One that's
 // sure not to doesn't count, as nobody else may know of it.
 pub fn may_fill_race(state: State, at: Moment) -> Bool {
-  for row in state.plans.all_by(it => it.due).under((at, 0)) {
+  for row in state.plans.all_by(it => it.due).under(race_turn(at)) {
     (owner, _) = row.key()
     for pick in row.value().birds {
       bird = state.birds.get((owner, pick.bird_id)) else continue

@@ -155,13 +155,13 @@ test "a bird that's retired as its plan falls due is retired in time, or else fl
     ann = member_at("ann", 3000, 4000)
     a = add_bird(ann, "A")
     plan = path_of(plan_training(ann, [a], tuesday))
-    early_by = each(0ms, 1ms, 3ms)
+    early_by = each(-1ms, 0ms, 1ms, 3ms)  // A long wait can end up to a millisecond early.
     wait(moment(tuesday) - early_by - Clock.now())
     status = simulate(only: [], () => ann.delete("/birds/{a}").status())
 
     wait(1s)
     expect (status, outcomes(ann, plan)) is (204, "retired") | (409, "released")
-    expect status == 409 or early_by > 0s
+    expect status == 409 or early_by >= 0s
   })
 }
 
