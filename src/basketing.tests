@@ -1,5 +1,5 @@
-// What plans do, on a server that's up when they fall due.
-import server/scenarios { wait }
+// What plans do, in the real server.
+import server/scenarios { TestClient, kill, start, wait }
 import ./scenes {
   add_bird, enter, first_race, fliers, flight_of, member_at, outcomes, path_of, plan_race,
   plan_training, status_of, train, wait_until, with_server,
@@ -149,5 +149,90 @@ test "setting the clock back doesn't reopen a plan, or have it carried out again
     expect ann.delete(plan).text_at("error") == "released"
     wait(48h)
     expect ann.get(plan).body == done and ann.get("/trainings").int_at("trainings.size") == 1
+  })
+}
+
+// What a bird is doing at the first race's time.
+type Doing = ready | entered | booked | away | resting | retired
+type Number = Int where 0 <= it < 16
+type Turn = Int where 0 <= it < 3
+
+// A plan lists `count` birds, counting up or down from `first` and going around.
+data Drawn { first: Number, count: Number, goes_down: Bool }
+
+fn Drawn.numbers(self) -> List<Int> {
+  List.filled_by(@count + 1, i => (@first + if @goes_down { -i } else { i }).floor_mod(16))
+}
+
+// The ticket's rules, a bird at a time. Returns the plan's outcomes.
+fn model(edit loft: List<Doing>, numbers: [Int], is_race: Bool) -> Text {
+  var team = loft.count(doing => doing is :entered), fates = List<Text>()
+  for n in numbers {
+    if loft[n] is :ready and is_race and team == 10 {
+      fates.push("reserve")
+    } else if loft[n] is :ready {
+      fates.push("released")
+      loft[n] = if is_race { :entered } else { :away }
+      team += 1
+    } else if loft[n] is :entered {
+      fates.push(if is_race { "released" } else { "away" })
+    } else {
+      fates.push(loft[n].name)
+    }
+  }
+
+  fates.join(" ")
+}
+
+fn arrange(ann: TestClient, bird: Str, doing: Doing) {
+  reply = match doing {
+    :ready => return
+    :entered => enter(ann, first_race, bird)
+    :booked => train(ann, [bird], "zaventem", "2027-03-09T10:00:00Z")
+    :away => train(ann, [bird], "mons", "2027-03-07T07:45:00Z")
+    :resting => train(ann, [bird], "zaventem", "2027-03-07T04:00:00Z")
+    :retired => ann.delete("/birds/{bird}")
+  }
+
+  expect reply.status() < 300
+}
+
+test "plans for one moment do what a plain model does, whether the server is up or down" (
+  drawn: [Drawn; 3],
+  race: Turn,
+  errands: [(Number, Doing); 6],
+  is_down: Bool,
+) {
+  with_server(() => {
+    ann = member_at("ann", 3000, 4000)
+    birds = List.filled_by(16, n => add_bird(ann, "{n}"))
+    plans = List.filled_by(3, i => {
+      team = drawn[i].numbers().map(n => birds[n])
+      path_of(
+        if i == race { plan_race(ann, team) } else { plan_training(ann, team, sunday_morning) }
+      )
+    })
+
+    var loft = List.filled(16, Doing.ready)
+    for (n, doing) in errands {
+      if loft[n] is not :ready { continue }
+      arrange(ann, birds[n], doing)
+      loft[n] = doing
+    }
+
+    if is_down { kill() }
+    wait_until(sunday_evening)
+    if is_down { start([]) }
+
+    expect outcomes(ann, plans[race]) == model(edit loft, drawn[race].numbers(), is_race: true)
+    racers = List.filled_by(16, n => n).filter(n => loft[n] is :entered)
+    expect fliers(ann.get(first_race)) == racers.map(n => "{n}").sorted()
+    for i, plan in plans {
+      if i == race { continue }
+      going = drawn[i].numbers().filter(n => loft[n] is :ready).map(n => "{n}").sorted()
+      expect outcomes(ann, plan) == model(edit loft, drawn[i].numbers(), is_race: false)
+      expect ann.get(plan).contains("training") == not going.is_empty()
+      if not going.is_empty() { expect fliers(flight_of(ann, plan)) == going }
+    }
   })
 }
