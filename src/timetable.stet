@@ -16,6 +16,10 @@ const clock_check = 1s
 const retry_delay = 1s
 const backlog_patience = 5s
 
+// A request that waits looks again this often. If it woke at every save, a long backlog would use
+// up its processor time.
+const poll_interval = 50ms
+
 type Task = carry_out(owner: Text, plan_id: Text) | fly(release_id: Text)
 data Event { at: Moment, task: Task }
 
@@ -55,7 +59,8 @@ fn do_or_await_next(operator: Operator) {
   // A change's time is in whole milliseconds.
   time_left = if next is some(event) { event.at.round_up(1ms) - Clock.now() } else { forever }
   if time_left > 0s {
-    _ = wait_for(min(time_left, clock_check), state => next_event(state) != next)
+    news = database.watch(state => next_event(state) != next)
+    _ = news.key.wait_until(min(time_left, clock_check), () => news.is_due())
   } else {
     database.change(rules.no_caller(), (state, tx) => do_next(edit state, edit tx, operator))
   }
@@ -127,9 +132,13 @@ pub fn wait_for_backlog(started: Moment) {
 pub fn wait_for(time_limit: Duration, test: fn(State) -> Bool) -> Bool {
   deadline = Clock.monotonic() + time_limit
   while not store.read_state(database.state(), state => test(state)) {
-    news = database.watch(state => test(state))
-    if not news.key.wait_until(deadline - Clock.monotonic(), () => news.is_due()) { return false }
+    if not pause(deadline) { return false }
   }
 
   true
+}
+
+// Waits a moment for the timetable to move on. Returns false if it's time to give up.
+pub fn pause(deadline: MonotonicTime) -> Bool {
+  Clock.monotonic() < deadline and tasks.sleep(poll_interval) is :woke
 }

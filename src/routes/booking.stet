@@ -1,6 +1,5 @@
 // Booking birds and withdrawing them, for training flights and races alike.
 import error
-import tasks
 import server/http { Request, Response, SignedIn }
 import server/saved_state { Tx }
 import /src/bird { Booking, Status }
@@ -8,7 +7,6 @@ import /src/state { State, database }
 import /src/timetable
 
 const patience = 10s
-const retry_delay = 20ms
 
 // Makes a change that books, withdraws or retires the caller's birds. It goes after any of their
 // plans whose time has come, so that it can't change which birds those release.
@@ -27,8 +25,7 @@ pub fn write(
 
       change(edit state, edit tx)
     }) catch error.Error(e) {
-      if e.client_code() != "catching_up" or Clock.monotonic() >= deadline { fail e }
-      if tasks.sleep(retry_delay) is not :woke { fail e }
+      if e.client_code() != "catching_up" or not timetable.pause(deadline) { fail e }
       continue
     }
   }

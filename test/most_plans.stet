@@ -1,0 +1,118 @@
+// Runs the largest backlog through the built server: 200 lofts, each with 40 overdue plans for all
+// of its 20 birds. They train from Zaventem for four weeks, and then race from Melun. A script
+// can't wait that long, so this saves the plans as of a past December. Then a new member makes all
+// the plans that she may.
+import exec
+import json { Json }
+import settings
+import tasks
+import web
+import server/members
+import server/rules
+import server/saved_state
+import server/saved_state_disk
+import server/store
+import /src/bird { Bird }
+import /src/breed { Build, Temper }
+import /src/calendar { Fixture }
+import /src/geography { Point }
+import /src/loft { Loft, Name }
+import /src/plan { Pick, Plan }
+import /src/state {
+  BirdIndexes, LoftIndexes, PlanIndexes, max_birds_per_loft, max_lofts, max_waiting_plans,
+}
+
+data Joined is Json { token: Text }
+data Made is Json { id: Text }
+data Race is Json { stage: Text, birds: List<json.Tree> }
+data Plans is Json { plans: List<json.Tree> }
+
+// The server's tables without its rules, which would refuse plans that are dated in the past.
+type Backdated {
+  lofts: store.Table<Text, Loft, store.InMemory, LoftIndexes> = store.Table(),
+  birds: store.Table<(Text, Text), Bird, store.InMemory, BirdIndexes> = store.Table(),
+  plans: store.Table<(Text, Text), Plan, store.OnDisk, PlanIndexes> = store.Table(),
+}
+
+Backdated is store.Tables
+
+Backdated is saved_state.Stored {
+  keeps_members = true
+  fn rules(_before: Backdated, _after: Backdated, edit _tx: saved_state.Tx) {}
+}
+
+const database = saved_state.Database<Backdated>.new()
+
+fn longest_name(start: Str) -> Name { Name.of(start.pad_end(40, 'x')) else panic("it fits") }
+
+fn save_plans(i: Int, race: Fixture) {
+  database.change(rules.no_caller(), (state, tx) => {
+    owner = members.add_account(edit tx, "member{i}", members.no_password(), database).id
+    position = Point { east: i % 15 * 2_000 - 14_000, north: i / 15 * 1_000 - 9_000 }
+    state.lofts.put(owner, Loft { name: longest_name("Loft {i}"), position })
+    var birds = List<Pick>()
+    for n in 0..max_birds_per_loft {
+      (bird_id, name) = (tx.new_id(), longest_name("Bird {n}"))
+      state.birds.insert((owner, bird_id), Bird(name, Build.all[n % 3], Temper.all[i % 3]))
+      birds.push(Pick { bird_id, bird_name: name })
+    }
+
+    for n in 1..max_waiting_plans {
+      training = Plan { site: :zaventem, at: race.at - 72h - 15h * n, race: none, birds }
+      state.plans.insert((owner, tx.new_id()), training)
+    }
+
+    racing = Plan { site: race.site, at: race.at, race: race.id(), birds }
+    state.plans.insert((owner, tx.new_id()), racing)
+  })
+}
+
+fn make_plans(api: web.Client) {
+  _ = api.post_json<json.Tree>("/loft", `{"name":"Ann's","position":{"east":0,"north":0}}`)
+  bird = json.object().put("name", longest_name("Bird")).finish()
+  birds = List.filled_by(max_birds_per_loft, _ => api.post_json<Made>("/birds", bird).id)
+  plan = json.object()
+    .put("birds", birds)
+    .put("site", "melun")
+    .put("release_at", "{Clock.now() + 600h}")
+    .finish()
+
+  began = Clock.monotonic()
+  for _ in 0..max_waiting_plans { _ = api.post_json<Made>("/plans", plan) }
+  if api.get_json<Plans>("/plans").plans.size != max_waiting_plans { panic("a plan is missing") }
+  Log.line("making and listing her plans took {Clock.monotonic() - began}")
+}
+
+fn main() {
+  melun = calendar.fixtures_of(2023)[3]
+  with saved_state.Store = saved_state_disk.open_in(database, "data") {
+    for i in 1..max_lofts { save_plans(i, melun) }  // The last loft is the new member's.
+    database.close()
+  }
+
+  program = settings.program("PROGRAM") else panic("PROGRAM isn't set")
+  options = exec.Start { output: :pipe, error: :inherit, overrides: exec.any_environment() }
+  :started(server) = exec.start(program, options) else panic("the server didn't start")
+  if Exec.stream(server, :output)?.next() is none { panic("the server didn't start") }
+
+  url = settings.url("URL") else panic("URL isn't set")
+  began = Clock.monotonic()
+  var api = web.Client { site: web.site(url) }
+  token = api.post_json<Joined>("/join", `{"name":"ann","password":"a long password"}`).token
+  api.auth = web.bearer_from_secret(copy token, url)
+  make_plans(api)
+
+  loop {
+    race = api.get_json<Race>("/races/{melun.id()}")
+    if race.stage == "finished" {
+      if race.birds.size != (max_lofts - 1) * 10 { panic("a loft didn't race 10 birds") }
+      break
+    }
+
+    if Clock.monotonic() - began > 10m { panic("the race wasn't flown") }
+    _ = tasks.sleep(100ms)
+  }
+
+  Log.line("the backlog took {Clock.monotonic() - began}")
+  _ = exec.stop(server, :term, 10s)
+}
