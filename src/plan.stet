@@ -27,10 +27,38 @@ pub fn race_turn(at: Moment) -> (Moment, Int) { (at, 0) }
 // What becomes of each of the plan's birds. Pass them as they are at its time, with none for one
 // that's retired, and the number that the loft has entered by hand in its race.
 pub fn Plan.fates(self, birds: [Bird?], entered: Int) -> List<Fate> {
+  claim result.size == birds.size
+  claim every i in 0..birds.size { @is_fate(result[i], birds, i, entered) }
+
   List.filled_by(birds.size, i => {
     ahead = birds[..i].count(bird => bird?.status(@at) == :ready)
     @fate_of(birds[i], has_room: @race is none or entered + ahead < max_entries_per_loft)
   })
+}
+
+// Whether this bird is released by the plan: it's ready, and the ready ones before it leave it
+// room.
+pub spec fn Plan.sends(self, birds: [Bird?], i: Size, entered: Int) -> Bool {
+  i < birds.size
+    and is_ready(birds[i], @at)
+    and (@race is none or entered + birds[..i].count(bird => is_ready(bird, @at)) < 10)
+}
+
+pub spec fn is_ready(stored: Bird?, at: Moment) -> Bool {
+  stored is some(bird) and bird.booking is none and bird.home_at <= at and bird.rested_at <= at
+}
+
+pub spec fn Plan.is_fate(self, fate: Fate, birds: [Bird?], i: Size, entered: Int) -> Bool {
+  if i >= birds.size { return false }
+  bird = birds[i] else return fate is :retired
+  if bird.booking is some(booking) {
+    if @race == booking.release { return fate is :released }
+    return if @at < booking.at { fate is :booked } else { fate is :away }
+  }
+
+  if @at < bird.home_at { return fate is :away }
+  if @at < bird.rested_at { return fate is :resting }
+  if @sends(birds, i, entered) { fate is :released } else { fate is :reserve }
 }
 
 fn Plan.fate_of(self, stored: Bird?, has_room: Bool) -> Fate {

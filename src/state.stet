@@ -281,13 +281,19 @@ pub State is saved_state.Stored {
 
     tx.guard_rule("a loft races at most 10 birds", teams_fit)
 
-    // This one is only proved, as testing it would read every track of a race again.
+    // These are only proved, as testing the first would read every track of a race again.
     if not tx.skips_proof {
       proved require every id: Text {
         if before.releases.row(id)?.outcome is none
             and releases.row(id) is some(release)
             and release.outcome is some(outcome) {
           every flight in outcome.flights { after.has_saved(before, id, release.site, flight) }
+        }
+      }
+
+      proved require every key: (Text, Text) {
+        if before.plans.row(key)?.done is none and plans.row(key)?.done is not none {
+          after.has_carried_out(before, key.0, key.1)
         }
       }
     }
@@ -324,4 +330,30 @@ pub spec fn State.has_saved(self, before: State, id: Str, site: Landmark, flight
       == booking.at + (if flight.is_clocked { Duration.from_ms(flight.ms) } else { 48h })
     and recognizes_only(track, was.known)
     and overlooks_nothing(track, was.known)
+}
+
+// Whether a change has given each of a plan's birds its fate, has booked those that it sends for
+// its own release, and has left all other birds as they were.
+pub spec fn State.has_carried_out(self, before: State, owner: Str, id: Str) -> Bool {
+  plan = before.plans.row((owner, id)) else return false
+  done = @plans.row((owner, id))?.done else return false
+  birds = plan.birds.map(pick => before.birds.row((owner, pick.bird_id)))
+  entered = if plan.race is some(race) { before.team_size(owner, race) } else { 0 }
+
+  done.fates.size == birds.size
+    and (done.training is not none) == (plan.race is none and done.fates.has(:released))
+    and (every i in 0..birds.size { plan.is_fate(done.fates[i], birds, i, entered) })
+    and (every i, pick in plan.birds {
+      if plan.sends(birds, i, entered) {
+        @birds.row((owner, pick.bird_id))?.booking is some(booking)
+          and booking.release == (plan.race else done.training)
+          and booking.at == plan.at
+          and @releases.row(booking.release)?.site == plan.site
+      }
+    })
+    and every key: (Text, Text) {
+      identical(@birds.row(key), before.birds.row(key)) or any i, pick in plan.birds {
+        key.0 == owner and key.1 == pick.bird_id and plan.sends(birds, i, entered)
+      }
+    }
 }
