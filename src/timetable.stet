@@ -96,7 +96,11 @@ fn carry_out_unless_gone(edit state: State, edit tx: Tx, id: Str) {
 pub fn is_behind(state: State, owner: Str, now: Moment) -> Bool {
   own = state.plans.all_by(it => it.time).under(owner).through((owner, now))
   latest = own.reversed().limit(1).values().pop() else return false
-  next_event(state) is some(event) and event.at <= latest.at
+  not has_passed(state, latest.at)
+}
+
+fn has_passed(state: State, at: Moment) -> Bool {
+  if next_event(state) is some(event) { at < event.at } else { true }
 }
 
 // Whether a plan that's still to be carried out may put a bird in the race at this time. One that's
@@ -119,12 +123,7 @@ pub fn may_fill_race(state: State, at: Moment) -> Bool {
 pub fn wait_for_backlog(started: Moment) {
   time_left = started + backlog_patience - Clock.now()
   if 0s < time_left <= backlog_patience {
-    _ = wait_for(
-      time_left,
-      state => next_event(state).map(event => event.at <= started) != true,
-    ) catch _ {
-      false
-    }
+    _ = wait_for(time_left, state => has_passed(state, started)) catch _ { false }
   }
 }
 
