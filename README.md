@@ -3,7 +3,8 @@
 An HTTP service that runs a winter of pigeon races for a club in Mechelen. Members found a loft,
 invent birds, teach them landmarks on training flights, and enter them for Sunday's release. The
 birds fly in real time, in flocks that save effort but head for their leader's loft. Members come
-back to arrival times, tracks, a ranking by average speed and a league table.
+back to arrival times, tracks, a ranking by average speed and a league table. They can leave plans
+for the four weeks ahead, which the club carries out on time.
 
 ## Running it
 
@@ -29,7 +30,31 @@ call /trainings/$FLIGHT
 # Enter the other for Sunday.
 SUNDAY=$(call /races/next | field id)
 call /races/$SUNDAY/entries --json '{"bird": "'$RED'"}'
+
+# The first is away, but can be planned for. It flies if it's ready then.
+call /plans --json '{"birds": ["'$BLUE'"], "race": "'$SUNDAY'"}'
 ```
+
+## Planning ahead
+
+A plan lists 1 to 20 of your birds in order of preference, for a training flight or a race up to 28
+days ahead. You may have 40 waiting, and one for each race. A plan holds no bird, so until its time
+you can still book them by hand or retire them. Then it releases those that are ready, and in a race
+fills your team to 10 after your entries by hand. At one moment, the race's plan goes first, and
+then training plans in the order that you made them.
+
+Once its `stage` is `done`, each bird has an `outcome`, and `training` names any flight that it made.
+
+| `outcome` | The bird |
+|-|-|
+| `released` | Flew, or was entered in that race by hand |
+| `booked`, `away`, `resting` | Had that status at the plan's time, and was left as it was |
+| `retired` | Had been retired |
+| `reserve` | Was ready, but the team was full |
+
+What falls due while the server is down is done when it starts, in order and as of its own time.
+While one of your plans is overdue, a request to book, withdraw or retire a bird, or to leave, waits
+for it. If that takes over 10 seconds, as when the disk is full, it gets 503 `catching_up`.
 
 ## Keeping strangers out
 
@@ -96,6 +121,9 @@ first two rows need the token that `/join` or `/login` returns.
 | `POST /races/:day/entries` | Enters a `bird` in the next race |
 | `DELETE /races/:day/entries/:bird` | Withdraws it |
 | `GET /races/:day/tracks/:bird`, `GET /trainings/:id/tracks/:bird` | Shows where a bird was each minute, whom it followed and what it recognized |
+| `POST /plans` | Plans `birds` for a training flight from `site` at `release_at`, or for the `race` on a date |
+| `GET /plans?limit=&from=` | Lists your plans, the latest time first, in pages as for training flights |
+| `GET /plans/:id`, `DELETE /plans/:id` | Shows one; cancels it before its time |
 | `GET /standings?season=` | Shows the league table |
 
 ## What's proved, and what isn't
@@ -152,7 +180,7 @@ birds and entries.
 
 **Privacy (4).** Proved:
 - Only its owner or its own flight changes a bird. Only its owner changes a loft, which is never
-  moved or renamed.
+  moved or renamed. Here and below, a plan that's carried out counts as its owner.
 - Until a release is flown, its report lists only the viewer's birds. A track shows what a bird
   recognized only to its owner, and looking up a training flight finds only the viewer's own.
 
@@ -160,7 +188,8 @@ Checked on every change: only its owner adds or cancels a training flight.
 
 Only tested: that each handler passes on the real caller, and that nothing else gives a member away.
 For that, a rival tries the member's ids on every route but the four for accounts. The replies have
-to be the same on two servers that differ only in the member's birds, training and entries.
+to be the same on two servers that differ only in the member's birds, training, entries and
+plans.
 
 **Results (5).** Checked on every change: a release's site and time never change, it isn't flown
 early, and it leaves no booked bird behind. A result and its tracks never change, though a member
@@ -186,9 +215,31 @@ Only tested: reading `JOIN_CODE` and passing it to the route, refusing to start 
 reading `code` from each kind of body, and that the right code does get an account. So is that the
 code isn't in a reply, the log or the saved data, and that members keep everything when it changes.
 
-**How long a reply takes (4, 6).** Nothing is proved. It's tested that a race's report isn't much
+**Plans (10, 11, 12).** Proved:
+- Only its owner makes or cancels a plan, and only before its time, unless they leave. It isn't
+  carried out early or twice, and nothing else about it ever changes.
+- Whichever job carries out a plan, it books exactly those of its birds that are ready at its time
+  and have room, for its own site and time, and changes no other bird. In a race, a bird has room if
+  the entries by hand and the ready birds listed before it number under 10.
+- Each bird's outcome is the one in the table above, and a plan names a training flight just when
+  it's a training plan that released a bird.
+- No bird is booked, by hand or by plan, for a time when it's away or resting.
+
+Checked on every change: no plan is carried out before an earlier plan or flight, or a training plan
+before a race's of the same moment, and no flight goes before a plan of its own time or earlier.
+While a plan is overdue, its owner's birds change only by plans and flights, or go with the loft. A
+loft has at most 10 birds in a race, and a member one plan for it.
+
+Only tested: that each plan does get carried out, through crashes, power failures and a full disk;
+the order of training plans for one moment; counting the entries by hand; that leaving waits for an
+overdue plan; what `POST /plans` refuses; and how plans are shown and listed. So is that plans tell
+a rival nothing and their owner no ending, by the comparisons of two servers above. NOTES.md has the
+one known exception.
+
+**How long a reply takes (4, 6, 12).** Nothing is proved. It's tested that a race's report isn't much
 slower for holding 2,000 of other members' entries. Differences of a few microseconds remain, which
 the club accepts.
 
 The largest race, of 2,000 birds from Melun, is flown and saved in under a second, and other writes
-wait meanwhile.
+wait meanwhile. The largest backlog, of 40 overdue plans for each of 200 full lofts, takes about 20
+seconds. A member who times their writes can tell that the server is busy, but not with whose plans.
