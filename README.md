@@ -43,7 +43,7 @@ you can still book them by hand or retire them. Then it releases those that are 
 fills your team to 10 after your entries by hand. At one moment, the race's plan goes first, and
 then training plans in the order that you made them.
 
-Once its `stage` is `done`, each bird has an `outcome`, and `training` names any flight that it made.
+Once its `stage` is `done`, each bird has an `outcome`, and `training` names any flight it made.
 
 | `outcome` | The bird |
 |-|-|
@@ -236,9 +236,9 @@ overdue plan; what `POST /plans` refuses; and how plans are shown and listed. So
 a rival nothing and their owner no ending, by the comparisons of two servers above. NOTES.md has the
 one known exception.
 
-**How long a reply takes (4, 6, 12).** Nothing is proved. It's tested that a race's report isn't much
-slower for holding 2,000 of other members' entries. Differences of a few microseconds remain, which
-the club accepts.
+**How long a reply takes (4, 6, 12).** Nothing is proved. It's tested that a race's report isn't
+much slower for holding 2,000 of other members' entries. Differences of a few microseconds remain,
+which the club accepts.
 
 The largest race, of 2,000 birds from Melun, is flown and saved in under a second, and other writes
 wait meanwhile. The largest backlog, of 40 overdue plans for each of 200 full lofts, takes about 20
