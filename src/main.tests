@@ -148,12 +148,18 @@ test "whatever fails, each plan is carried out once, with the birds that were re
     training = path_of(plan_training(ann, [a, b], "2027-03-07T08:00:00Z"))
     (anns, bos) = (path_of(plan_race(ann, [a])), path_of(plan_race(bo, [c])))
     wait_for_first_race(early_by: 2s)
-    late = simulate(() => {
-      wait(1s + 1ms)  // A long wait can end up to a millisecond early.
-      ann.with_timeout(1m).delete("/birds/{b}")
-    })
+    if each(true, false) {
+      simulate(() => wait(2s))
+    } else {
+      // If the clock is set back, the server can't tell this late request from one that's in time.
+      late = simulate(except: [:clock_jump], () => {
+        wait(1s + 1ms)  // A long wait can end up to a millisecond early.
+        ann.with_timeout(1m).delete("/birds/{b}")
+      })
 
-    expect late.end is not :status(204)
+      expect late.end is not :status(204)
+    }
+
     wait(4 * hour)
     expect outcomes(ann, training) == "away released" and fliers(flight_of(ann, training)) == ["B"]
     expect outcomes(ann, anns) == "released" and outcomes(bo, bos) == "released"
