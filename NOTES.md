@@ -1,11 +1,10 @@
 # Notes
 
 ## Open questions about the spec
-- **What should a race show while plans for it are overdue?** That lasts a moment, or for as long as
-  the disk is full. With no entries by hand, it's `flying` if a planned bird may still go, so that
-  it's never `finished` and then flown. If an earlier flight, also overdue, then keeps that bird at
-  home, a rival who looked meanwhile can tell that somebody had a plan, though not who or what. The
-  alternative is to show `finished` with no birds, and take that back if some do fly.
+- **Should a bird that's away ever have an outlook other than `unsure`?** When its rest will be over
+  depends on how its flight ends, which rules 6 and 12 keep secret. So it's `unsure` until it's
+  home, for a plan at any time, as it was while it was booked for that flight. Every rest takes at
+  least 6 hours, so a plan that's sooner than that could safely say `not_ready`.
 
 ## What must always hold
 1. My bird is ranked by its distance divided by its time, exactly. A nearer loft gains nothing by
@@ -23,6 +22,9 @@
     birds that were ready at its time and had room. Nothing that's asked later changes which.
 11. No bird is released while it's away or resting, and no loft races more than 10.
 12. Nobody else can tell what I've planned, and my plans don't tell me how a flight will end.
+13. If I change nothing, a bird that a plan shows as `ready` ends as `released` or `reserve`, and
+    one that it shows as `not_ready` ends as neither.
+14. An outlook is only advice. It has no say in whether a plan is accepted, or in what it releases.
 
 ## Other rules
 - `JOIN_CODE` holds the join code, which serves any number of members until the server is restarted
@@ -59,6 +61,12 @@
   the order listed. A listed bird that was entered by hand is `released`.
 - Among plans for one moment, the race's comes first, and then training plans in the order that
   they were made. A bird that goes in one is away for the next.
+- A plan that's overdue still has outlooks, which go by its own time. A bird that another plan of
+  that very moment has just sent out is `not_ready` until its plan is `done`.
+- A `POST /plans` that repeats an `idempotency-key` gets the first reply, with the outlooks of then.
+- A race is `flying` while an overdue plan may still put a bird in it, so it's never `finished` and
+  then flown. If an earlier flight, also overdue, then keeps that bird at home, a rival who looked
+  meanwhile can tell that somebody had a plan, though not who or what. Rule 12 allows for that.
 - From a plan's time until its birds have been released, its owner's requests to book, withdraw or
   retire a bird, or to leave, wait for it. After 10 seconds they get 503 `catching_up`.
 - A distance is a straight line, rounded down to a meter, and a time is rounded up to a millisecond.
