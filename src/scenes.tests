@@ -80,8 +80,14 @@ pub fn wait_for_first_race(early_by: Duration = 0s) {
 // Returns what became of each of a plan's birds, as in "released away".
 pub fn outcomes(member: TestClient, plan_path: Str) -> Text {
   plan = member.get(plan_path)
-  expect plan.text_at("stage") == "done"
+  expect plan.text_at("stage") == "done" and not plan.body.contains("outlook")
   List.filled_by(plan.int_at("birds.size"), i => plan.text_at("birds.{i}.outcome")).join(" ")
+}
+
+// Returns what a waiting plan says of each of its birds, as in "ready unsure".
+pub fn outlooks(plan: Reply) -> Text {
+  expect plan.text_at("stage") == "waiting" and not plan.body.contains("outcome")
+  List.filled_by(plan.int_at("birds.size"), i => plan.text_at("birds.{i}.outlook")).join(" ")
 }
 
 // Returns the names of the birds in a race or a training flight, in alphabetical order.

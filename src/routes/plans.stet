@@ -5,6 +5,7 @@ import time { Date, Timestamp }
 import server/http { Created, Reply, Request, Response, SignedIn }
 import server/verbs { Verbs }
 import /src/landmark { Landmark }
+import /src/outlook { Outlook }
 import /src/plan { Fate, Pick, Plan }
 import /src/state { State, database, max_waiting_plans }
 import ./races
@@ -20,7 +21,7 @@ pub fn add_routes(edit router: http.Router<Text>) {
 }
 
 type Stage = waiting | done
-data PickView { bird_id: Text, bird: Text, outcome: Fate? }
+data PickView { bird_id: Text, bird: Text, outlook: Outlook?, outcome: Fate? }
 
 data PlanView is Json {
   id: Text,
@@ -32,17 +33,37 @@ data PlanView is Json {
   training: Text?,
 }
 
-fn view(id: Str, plan: Plan) -> PlanView {
+// An outlook goes by all of these, even those that aren't on the page.
+fn waiting_plans(state: State, owner: Str) -> List<(Text, Plan)> {
+  state.plans.all_by(it => it.waiting).under(owner).to_list().map((((_, id), plan)) => (id, plan))
+}
+
+fn view(
+  state: State,
+  owner: Str,
+  id: Str,
+  plan: Plan,
+  waiting: [(Text, Plan)],
+  now: Moment,
+) -> PlanView {
   PlanView {
     id,
     site: plan.site,
     release_at: plan.at,
     race: plan.race,
     stage: if plan.done is none { :waiting } else { :done },
-    birds: List.filled_by(plan.birds.size, i => PickView {
-      bird_id: plan.birds[i].bird_id,
-      bird: plan.birds[i].bird_name,
-      outcome: plan.done.map(done => done.fates[i]),
+    birds: List.filled_by(plan.birds.size, i => {
+      Pick { bird_id, bird_name } = plan.birds[i]
+      PickView {
+        bird_id,
+        bird: bird_name,
+        outlook: if plan.done is none {
+          outlook.of_bird(bird_id, state.birds.get((owner, bird_id)), id, plan, waiting, now)
+        } else {
+          none
+        },
+        outcome: plan.done.map(done => done.fates[i]),
+      }
     }),
     training: plan.done?.training,
   }
@@ -90,7 +111,7 @@ fn add(caller: SignedIn<Text>, request: Request, new: NewPlan) -> Response {
     }
 
     state.plans.insert((tx.user_id, id), plan)
-    Created(view(id, plan)).respond()
+    Created(view(state, tx.user_id, id, plan, waiting_plans(state, tx.user_id), tx.now)).respond()
   })
 }
 
@@ -99,15 +120,24 @@ PlanList is Json { writes_null = true }
 
 // The latest time comes first, and then the one that was made last.
 fn list(caller: SignedIn<Text>, request: Request, wanted: Wanted) -> PlanList {
+  now = Clock.now()
   database.read(request, state => {
+    waiting = waiting_plans(state, caller.id)
     rows = state.plans.all_by(it => it.time).under(caller.id).reversed()
-    page = rows.page(wanted.from, wanted.limit, ((_, id), plan) => view(id, plan))
+    page = rows.page(wanted.from, wanted.limit, ((_, id), plan) => {
+      view(state, caller.id, id, plan, waiting, now)
+    })
+
     PlanList { plans: page.items, next: page.next }
   })
 }
 
 fn show(caller: SignedIn<Text>, request: Request, id: Str) -> PlanView {
-  database.read(request, state => view(id, error.found(state.plans.get((caller.id, id)))))
+  now = Clock.now()
+  database.read(request, state => {
+    plan = error.found(state.plans.get((caller.id, id)))
+    view(state, caller.id, id, plan, waiting_plans(state, caller.id), now)
+  })
 }
 
 fn cancel(caller: SignedIn<Text>, request: Request, id: Str) -> Response {

@@ -20,13 +20,17 @@ test "a plan shows its birds in the order given, and is no booking" {
     expect made.body.replace(made.text_at("id"), "ID").replace(a, "a").replace(b, "b")
       == `{"id":"ID","site":"quievrain","release_at":"2027-03-07T08:00:00.000Z",`
         + `"race":"2027-03-07","stage":"waiting",`
-        + `"birds":[{"bird_id":"b","bird":"B"},{"bird_id":"a","bird":"A"}]}`
+        + `"birds":[{"bird_id":"b","bird":"B","outlook":"ready"},`
+        + `{"bird_id":"a","bird":"A","outlook":"ready"}]}`
     expect not ann.get(path_of(plan_training(ann, [a], tuesday))).contains("race")
 
     expect status_of(ann, a) == "ready" and ann.get(first_race).int_at("birds.size") == 0
     expect ann.get("/trainings").int_at("trainings.size") == 0
     expect train(ann, [a], "halle").status() == 201 and ann.delete("/birds/{b}").status() == 204
-    expect ann.get(path_of(made)).body == made.body
+    expect ann.get(path_of(made)).body
+      == made.body
+        .replace(`"B","outlook":"ready"`, `"B","outlook":"not_ready"`)
+        .replace(`"A","outlook":"ready"`, `"A","outlook":"unsure"`)
   })
 }
 
