@@ -1,5 +1,6 @@
 // What waiting plans say of their birds, in the real server.
-import server/scenarios { TestClient }
+import tasks
+import server/scenarios { TestClient, set_disk_fault, wait }
 import ./scenes {
   add_bird, enter, first_race, member_at, moment, outcomes, outlooks, path_of, plan_race,
   plan_training, status_of, train, wait_until, with_server,
@@ -150,5 +151,47 @@ test "a bird that's away is unsure until it's home, for a plan at any time" {
 
     wait_until("2027-03-01T10:00:00Z")
     expect outlooks(ann.get(path_of(made))) == once_home
+  })
+}
+
+test "a plan that's overdue goes by its own time, and still comes before later plans" {
+  with_server(() => {
+    ann = member_at("ann", 3000, 4000)
+    (a, b) = (add_bird(ann, "A"), add_bird(ann, "B"))
+    _ = tire(ann, a)
+    plans =
+      [plan_training(ann, [a, b], "2027-03-01T12:00:00Z"), plan_race(ann, [a, b])].map(path_of)
+    set_disk_fault(:full)
+    wait_until("2027-03-06T10:00:00Z")
+    expect status_of(ann, a) == "ready" and status_of(ann, b) == "ready"
+    expect shown(ann, plans) == ["not_ready ready", "ready unsure"]
+
+    set_disk_fault(:ok)
+    wait(2s)
+    expect outcomes(ann, plans[0]) == "resting released"
+    expect shown(ann, plans[1..]) == ["ready ready"]
+  })
+}
+
+test "another member's plans, and one's own for other birds, make no difference" {
+  with_server(() => {
+    (ann, bob) = (member_at("ann", 3000, 4000), member_at("bob", 0, 0))
+    expect plan_training(bob, [add_bird(bob, "A")], tuesday).status() == 201
+    expect plan_training(ann, [add_bird(ann, "B")], tuesday).status() == 201
+    expect outlooks(plan_race(ann, [add_bird(ann, "A")])) == "ready"
+  })
+}
+
+test "of plans that are made at once for one bird and one moment, just the first is ready" {
+  with_server(() => {
+    ann = member_at("ann", 3000, 4000)
+    a = add_bird(ann, "A")
+    made = simulate(only: [], () => tasks.map_index(3, _ => plan_training(ann, [a], tuesday)))
+    expect made.map(outlooks).sorted() == ["ready", "unsure", "unsure"]
+
+    wait_until(sunday_evening)
+    for plan in made {
+      expect (outcomes(ann, path_of(plan)) == "released") == (outlooks(plan) == "ready")
+    }
   })
 }
