@@ -1,4 +1,5 @@
 // What waiting plans say of their birds, in the real server.
+import json { Json }
 import tasks
 import server/scenarios { TestClient, set_disk_fault, wait }
 import ./scenes {
@@ -192,6 +193,126 @@ test "of plans that are made at once for one bird and one moment, just the first
     wait_until(sunday_evening)
     for plan in made {
       expect (outcomes(ann, path_of(plan)) == "released") == (outlooks(plan) == "ready")
+    }
+  })
+}
+
+// These are close enough for a bird to be away or resting at the next, and the fourth is the first
+// race's.
+const drawn_times: List<Text> = [
+  "2027-03-06T10:00:00Z",
+  "2027-03-07T04:00:00Z",
+  "2027-03-07T07:55:00Z",
+  sunday_morning,
+  "2027-03-08T10:00:00Z",
+  "2027-03-12T10:00:00Z",
+]
+
+type Slot = Int where 0 <= it < 6
+type Number = Int where 0 <= it < 3
+
+type Action =
+  | plan_training(Number, Number, Slot)
+  | plan_race(Number, Number, is_second: Bool)
+  | train(Number, Slot)
+  | enter(Number)
+  | retire(Number)
+  | pass_time(Slot)
+
+// Returns the path of any plan that it makes. Many actions are refused, and change nothing.
+fn act(ann: TestClient, birds: [Text], action: Action) -> Text? {
+  reply = match action {
+    :plan_training(m, n, slot) => plan_training(ann, pair(birds, m, n), drawn_times[slot])
+    :plan_race(m, n, is_second) =>
+      plan_race(ann, pair(birds, m, n), if is_second { "2027-03-14" } else { "2027-03-07" })
+    :train(n, slot) => train(ann, [birds[n]], "zaventem", drawn_times[slot])
+    :enter(n) => enter(ann, first_race, birds[n])
+    :retire(n) => ann.delete("/birds/{birds[n]}")
+    :pass_time(slot) => {
+      pass_time(drawn_times[slot])
+      return none
+    }
+  }
+
+  expect reply.status() < 500
+  is_plan = action is :plan_training(_, _, _) | :plan_race(_, _, _)
+  if is_plan and reply.status() == 201 { path_of(reply) } else { none }
+}
+
+fn pair(birds: [Text], m: Number, n: Number) -> List<Text> { Set.of([birds[m], birds[n]]).keys() }
+
+// Waits until a minute after this time, when the birds that it released are in the air.
+fn pass_time(text: Str) {
+  if Clock.now() < moment(text) { wait(moment(text) + 1m - Clock.now()) }
+}
+
+data SeenPick { bird_id: Text, outlook: Text? }
+data SeenPlan is Json { stage: Text, release_at: Moment, race: Text?, birds: List<SeenPick> }
+data SeenBird is Json { status: Text, booked_for: Text?, ready_at: Moment? }
+
+// The ticket's rules, going only by what Ann can see on other routes.
+fn model(ann: TestClient, bird_id: Str, plan: SeenPlan, earlier: [SeenPlan]) -> Text {
+  reply = ann.get("/birds/{bird_id}")
+  if reply.status() == 404 { return "not_ready" }
+  bird = json.decode<SeenBird>(reply.body)
+  if bird.ready_at is some(ready_at) and ready_at > plan.release_at { return "not_ready" }
+
+  if bird.booked_for is some(flight) and plan.race != flight {
+    report = ann.get(if flight == "2027-03-07" { first_race } else { "/trainings/{flight}" })
+    is_earlier = moment(report.text_at("release_at")) < plan.release_at
+    return if is_earlier { "unsure" } else { "not_ready" }
+  }
+
+  may_go_first = earlier.any(other => {
+    other.birds.any(pick => pick.bird_id == bird_id and pick.outlook != "not_ready")
+  })
+
+  if may_go_first or bird.status == "away" { "unsure" } else { "ready" }
+}
+
+// Pass the plans' paths in the order that they were made. Returns the path, the bird's position and
+// the outlook for each bird of those that are waiting.
+fn compare_with_model(ann: TestClient, paths: [Text]) -> List<(Text, Int, Text)> {
+  in_order = paths
+    .map(path => (path, json.decode<SeenPlan>(ann.get(path).body)))
+    .filter(((_, plan)) => plan.stage == "waiting")
+    .sorted_by(((_, plan)) => (plan.release_at, plan.race is none))
+
+  var told = List<(Text, Int, Text)>(), earlier = List<SeenPlan>()
+  for (path, plan) in in_order {
+    for i, pick in plan.birds {
+      expected = model(ann, pick.bird_id, plan, earlier)
+      expect pick.outlook == expected
+      told.push((path, i, expected))
+    }
+
+    earlier.push(plan)
+  }
+
+  told
+}
+
+test "outlooks agree with a plain model, and come true once Ann changes nothing more" (
+  actions: [Action; 12],
+) {
+  set_time_limit(120s)
+  with_server(() => {
+    ann = member_at("ann", 3000, 4000)
+    birds = ["A", "B", "C"].map(name => add_bird(ann, name))
+    var paths = List<Text>(), told = List<(Text, Int, Text)>()
+    for action in actions {
+      if act(ann, birds, action) is some(path) { paths.push(path) }
+      told = compare_with_model(ann, paths)
+    }
+
+    for time in drawn_times + ["2027-03-14T08:00:00Z"] {
+      pass_time(time)
+      told.append(compare_with_model(ann, paths))
+    }
+
+    for (path, i, outlook) in told {
+      is_in = ann.get(path).text_at("birds.{i}.outcome") is "released" | "reserve"
+      if outlook != "unsure" { expect is_in == (outlook == "ready") }
     }
   })
 }
