@@ -10,6 +10,8 @@ limits src/main.stet
   only src/liberation, src/state, src/routes/trainings may use store.Table.all_with_key
   // This keeps the join code's text in one module.
   only src/admission may use settings.Secret.expose
+  // An outlook is only advice, so nothing that carries out a plan may go by one.
+  only src/routes/plans, src/routes/privacy may use src/outlook.stet
   // These would make an account without asking for the join code.
   nobody may use members.sign_up, members.sign_up_and_log_in, members.add_account
   nobody may use members.sign_up_as_guest, members.sign_up_with_identity

@@ -3,6 +3,8 @@
 // It covers the functions that make the replies. That the routes send nothing else, and pass these
 // the real time, is tested in secrets.tests.
 import /src/bird { Bird }
+import /src/outlook
+import /src/plan { Plan }
 import /src/release { Entry, Release }
 import /src/sheet { have_same_past }
 import /src/state { State }
@@ -30,6 +32,19 @@ pub fn bird_hides_ending(id: Str, bird: Bird, a: Ending, b: Ending, now: Moment)
   birds.view(id, one, now) == birds.view(id, other, now)
     and one.status(now) is :away
     and other.status(now) is :away
+}
+
+// While a bird is away, each plan says the same of it, whenever it will be home and rested.
+pub proof fn outlook_hides_ending(
+  bird_id: Str,
+  bird: Bird,
+  plan_id: Str,
+  plan: Plan,
+  waiting: [(Text, Plan)],
+  now: Moment,
+) {
+  require bird.booking is none and now < bird.home_at
+  claim outlook.of_bird(bird_id, bird, plan_id, plan, waiting, now) is :unsure
 }
 
 // A release's report, and what it adds to the league, are the same whatever becomes of the birds
