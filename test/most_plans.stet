@@ -25,7 +25,9 @@ import /src/state {
 data Joined is Json { token: Text }
 data Made is Json { id: Text }
 data Race is Json { stage: Text, birds: List<json.Tree> }
-data Plans is Json { plans: List<json.Tree> }
+data Planned { outlook: Text }
+data Listed { birds: List<Planned> }
+data Plans is Json { plans: List<Listed> }
 
 // The server's tables without its rules, which would refuse plans that are dated in the past.
 type Backdated {
@@ -79,7 +81,15 @@ fn make_plans(api: web.Client) {
 
   began = Clock.monotonic()
   for _ in 0..max_waiting_plans { _ = api.post_json<Made>("/plans", plan) }
-  if api.get_json<Plans>("/plans").plans.size != max_waiting_plans { panic("a plan is missing") }
+  listed = api.get_json<Plans>("/plans").plans
+  if listed.size != max_waiting_plans { panic("a plan is missing") }
+  for i, shown in listed.reversed() {
+    expected: Text = if i == 0 { "ready" } else { "unsure" }
+    if shown.birds.count(it => it.outlook == expected) != birds.size {
+      panic("an outlook is wrong")
+    }
+  }
+
   Log.line("making and listing her plans took {Clock.monotonic() - began}")
 }
 
