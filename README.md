@@ -43,7 +43,22 @@ you can still book them by hand or retire them. Then it releases those that are 
 fills your team to 10 after your entries by hand. At one moment, the race's plan goes first, and
 then training plans in the order that you made them.
 
-Once its `stage` is `done`, each bird has an `outcome`, and `training` names any flight it made.
+While its `stage` is `waiting`, each bird has an `outlook`, which is worked out afresh for each
+request. It's the first of these that fits:
+
+| `outlook` | The bird |
+|-|-|
+| `not_ready` | Is retired, is resting until after the plan's time, or is booked by hand for another flight at that time or later |
+| `unsure` | Is away or booked for an earlier flight, or an earlier plan may send it out first |
+| `ready` | Will be ready in time, even at that very moment, or is entered by hand in the plan's race |
+
+An earlier plan is a waiting one that will be carried out first. It may send out any of its birds
+that it doesn't show as `not_ready`. If you change nothing, a `not_ready` bird won't go, and a
+`ready` one will, unless the team is full and it ends as a `reserve`. An outlook is only advice, so
+a plan is accepted even if none of its birds will be ready.
+
+Once its `stage` is `done`, each bird has an `outcome` instead, and `training` names any flight that
+the plan made.
 
 | `outcome` | The bird |
 |-|-|
@@ -123,7 +138,7 @@ first two rows need the token that `/join` or `/login` returns.
 | `GET /races/:day/tracks/:bird`, `GET /trainings/:id/tracks/:bird` | Shows where a bird was each minute, whom it followed and what it recognized |
 | `POST /plans` | Plans `birds` for a training flight from `site` at `release_at`, or for the `race` on a date |
 | `GET /plans?limit=&from=` | Lists your plans, the latest time first, in pages as for training flights |
-| `GET /plans/:id`, `DELETE /plans/:id` | Shows one; cancels it before its time |
+| `GET /plans/:id`, `DELETE /plans/:id` | Shows one, with each bird's `outlook` or `outcome`; cancels it before its time |
 | `GET /standings?season=` | Shows the league table |
 
 ## What's proved, and what isn't
@@ -235,6 +250,19 @@ the order of training plans for one moment; counting the entries by hand; that l
 overdue plan; what `POST /plans` refuses; and how plans are shown and listed. So is that plans tell
 a rival nothing and their owner no ending, by the comparisons of two servers above. NOTES.md has the
 one known exception.
+
+**Outlooks (12, 13, 14).** Proved, given a bird and its owner's waiting plans:
+- Its outlook is the one in the table above. From its release until it's home, that's `unsure`,
+  however its flight ends.
+- If it's `ready` or `not_ready`, the bird isn't booked for an earlier flight, and no earlier plan
+  that lists it would find it ready. Left as it is, it ends as `released` or `reserve` just when
+  it's `ready`.
+
+The compiler checks that the code that carries out plans doesn't use outlooks.
+
+Only tested: that the routes pass the right bird, all of the waiting plans and the real time, and
+accept a plan whatever its outlooks. So is rule 13 from start to finish, on drawn weeks of plans and
+bookings whose outlooks are also compared with a plain model.
 
 **How long a reply takes (4, 6, 12).** Nothing is proved. It's tested that a race's report isn't
 much slower for holding 2,000 of other members' entries. Differences of a few microseconds remain,
