@@ -143,8 +143,13 @@ first two rows need the token that `/join` or `/login` returns.
 
 ## What's proved, and what isn't
 
-The numbers are those of the rules in NOTES.md. The proofs assume that the store works as its
-authors say, and say nothing of a call that panics.
+The numbers are those of the rules in NOTES.md. What's *proved* holds for every input, assuming that
+the store works as its authors say and that the call doesn't panic. What's *checked on every change*
+is looked at as the server runs, and a change that breaks it isn't saved.
+
+The proofs about what a member is shown cover the functions that work it out. It's only tested that
+each route gives those the real caller, the real time and the right rows, and sends their answer as
+JSON.
 
 **Ranking (1).** Proved:
 - Whichever route or job saves a result, each bird's distance runs from the site to its own loft,
@@ -153,15 +158,14 @@ authors say, and say nothing of a call that panics.
 - A landing time is rounded up to a millisecond. No bird is clocked at under 700 meters a minute
   over its own distance, and none gives up while it could still average that.
 - A bird's place is one more than the number of birds clocked so far whose distance divided by time
-  is greater, with no rounding. The sheet has every bird once, in order of place, and a bird is out
-  until its flight has ended. A report shows that sheet, line for line.
-- Each minute, a bird's track records its leader and the size of its flock. A track is shown with
-  every fix so far, each with its time, position and flock size, and with the id, name and loft of
-  the entry that it records as its leader.
+  is greater, with no rounding.
+- A flight's report shows each bird of the saved result once, in order of place. A bird is `flying`
+  until its flight has ended.
+- A saved track is shown in full up to now, with each minute's position, leader and size of flock.
 
-Only tested: that every bird is flown until it lands or gives up, how fast it flies, the geometry
-of a step, that a leader's number still means the same bird in the saved result, turning a report or
-a track into JSON, and the league's points.
+Only tested: that every bird is flown until it lands or gives up, and is then in the saved result
+once; how fast and where it flies; that its saved track has every minute that it flew, with the
+right leader and size of flock; and the league's points.
 
 **Landmarks (2).** Proved:
 - A new bird knows none, and a flight adds exactly those that were in sight when it looked around.
@@ -177,21 +181,21 @@ a track into JSON, and the league's points.
   was chosen before it, however large their flocks are.
 
 Only tested: who gets the first chance to lead, that a bird is willing to follow when it should be,
-that a flock's birds regroup together the next minute, working out headings and angles, and the
-wind.
+that it then flies with that whole flock and regroups with it the next minute, working out headings
+and angles, and the wind.
 
 **Bookings and rest (3).** Proved:
 - No route or job books a bird that's away, resting or already booked, or shortens its rest.
 - A booking is for a race or its owner's training flight that hasn't been flown, at that release's
-  time. It can be withdrawn only before then. A bird is removed only when it's ready, or with its
-  loft.
+  time. It can be withdrawn only before then. A bird is removed only when it's ready, or when its
+  owner leaves, which may be at any time.
 - A bird is away from then until the end of its saved track, or for 48 hours if it gave up. The
   release then gives it 6 hours of rest, and 45 minutes for each minute of effort, rounded up.
 - A minute of following in a flock of n birds costs 0.5 + 0.5/n minutes of effort, whatever n is. A
   minute alone or in the lead costs 1.
 
-Only tested: that the routes accept a bird that's ready, the calendar, and the limits on lofts,
-birds and entries.
+Only tested: that n is the size of the flock that the bird really joined, that the routes accept a
+bird that's ready, the calendar, and the limits on lofts and birds.
 
 **Privacy (4).** Proved:
 - Only its owner or its own flight changes a bird. Only its owner changes a loft, which is never
@@ -201,23 +205,25 @@ birds and entries.
 
 Checked on every change: only its owner adds or cancels a training flight.
 
-Only tested: that each handler passes on the real caller, and that nothing else gives a member away.
-For that, a rival tries the member's ids on every route but the four for accounts. The replies have
-to be the same on two servers that differ only in the member's birds, training, entries and
-plans.
+Only tested: that nothing else gives a member away. For that, a rival tries the member's ids on
+every route but the four for accounts. The replies have to be the same on two servers that differ
+only in the member's birds, training, entries and plans.
 
 **Results (5).** Checked on every change: a release's site and time never change, it isn't flown
-early, and it leaves no booked bird behind. A result and its tracks never change, though a member
-who leaves takes their training flights with them.
+early, and no bird is still booked for it afterward. A result and its tracks never change, though a
+member who leaves takes their training flights with them.
 
 Only tested: that a release is flown when it's due, and that entries and results survive crashes,
 power failures and a clock that's set back.
 
+Known to go wrong: if a race is flown late, a leaver's entries by hand may be in it though they left
+before its time, or missing though they left after it. REVIEWS.md has both cases.
+
 **Endings (6).** Proved: what's shown of a bird that's away, a report, a track, and what a race adds
 to the league are the same however the flights that are still in the air will end.
 
-Only tested: that the routes use the real time and send nothing else, even in a refusal. For that,
-the same routes have to reply alike on two servers with one past and different futures.
+Only tested: that nothing else gives an ending away, even a refusal. For that, the same routes have
+to reply alike on two servers with one past and different futures.
 
 **Joining (7, 8, 9).** Proved: `/join` signs nobody up until the code that it read has been
 accepted, and while the club has a code, just that exact text is accepted. No other route signs
@@ -252,17 +258,16 @@ a rival nothing and their owner no ending, by the comparisons of two servers abo
 one known exception.
 
 **Outlooks (12, 13, 14).** Proved, given a bird and its owner's waiting plans:
-- Its outlook is the one in the table above. From its release until it's home, that's `unsure`,
-  however its flight ends.
-- If it's `ready` or `not_ready`, the bird isn't booked for an earlier flight, and no earlier plan
-  that lists it would find it ready. Left as it is, it ends as `released` or `reserve` just when
-  it's `ready`.
+- Its outlook is the one in the table above. While it's out on a flight, that's `unsure`, however
+  the flight will end.
+- Unless it's `unsure`, no earlier booking or plan will send the bird out. If the bird is left as it
+  is, `ready` ends as `released` or `reserve`, and `not_ready` ends as neither.
 
 The compiler checks that the code that carries out plans doesn't use outlooks.
 
-Only tested: that the routes pass the right bird, all of the waiting plans and the real time, and
-accept a plan whatever its outlooks. So is rule 13 from start to finish, on drawn weeks of plans and
-bookings whose outlooks are also compared with a plain model.
+Only tested: that a plan is accepted whatever its outlooks, and that outlooks come true in the whole
+server (rule 13). For that, random weeks of plans and bookings are played out, and their outlooks
+are also compared with a plain model.
 
 **How long a reply takes (4, 6, 12).** Nothing is proved. It's tested that a race's report isn't
 much slower for holding 2,000 of other members' entries. Differences of a few microseconds remain,
