@@ -67,3 +67,87 @@ On the built server:
 
 In scenes: plans at the end of a rest and a microsecond before it, and a clock set back a day after
 a race.
+
+## 2027-01-09, at f4e4bc2
+
+This looked where the review above didn't. The code is the same, so its two bugs are still open.
+There are two more, both small, and both need something to happen within a save of a release's
+time. They were seen only in scenes.
+
+### 3. After the clock is set back, a plan can say `released` of a bird that never flew
+
+**Input,** in a scene:
+1. Ann plans [A] for 2027-03-07.
+2. On Sunday at 07:59:59, `set_disk_fault(:slow(200ms))`. After 1.1 seconds, `move_clock(-5m)`.
+3. Two seconds later, her plan is `done` and A is `released`. She sends
+   `DELETE /races/2027-03-07/entries/A`.
+4. Five hours later, she reads the plan and the race.
+
+**Right answer:** she's refused, and A races. Rule 10 says that nothing that's asked later changes
+which birds a plan releases, and README.md says that `released` means that the bird flew or was
+entered by hand.
+
+**What it did:** she got 204. The race is `finished` with no birds and A is `ready`, but the plan
+says `released` for good. The same happens if the server is killed at that point, and starts again
+with a clock that's five minutes slow. With a training plan, she can cancel its flight, and the
+plan's `training` then gets 404. After a step back of just one minute she gets 503, and A races.
+
+### 4. A race can be `finished` with no birds, and then be flown
+
+**Input,** in a scene with no faults:
+1. Nobody has entered 2027-03-07. On Sunday at 07:59:59.998, Ann enters A.
+2. Three milliseconds later, before her 201 has come, Bob reads `GET /races/2027-03-07`.
+3. He reads it again two seconds later.
+
+**Right answer:** his first reply isn't `finished`. NOTES.md says that a race is "never `finished`
+and then flown", and that places can change only until then.
+
+**What it did:** he saw `finished`, and then `flying`. With `:slow(200ms)`, the same happened when
+she sent an entry or a plan 50 ms before the release, and he read 50 ms after it. The result is
+right, so this misleads only a client that stops asking at `finished`.
+
+### Bug 2 needs no outage
+
+In a scene with no faults, Cas sent `DELETE /me` 9 ms before the release, and had his 204 at
+07:59:59.998. His bird raced all the same. When he sent it 30 ms before, it didn't. On the built
+server, a leaver's loft was still listed for about 12 ms after each 204, and once a new member was
+refused its name.
+
+### Known gaps, for the owner to decide
+
+Nothing rules these out, and each was seen.
+- **Should there be a limit on plans that are `done`?** Only 40 may be still to come, but one member
+  who planned for 20 ms ahead saved 75,000 plans and 158 MB in a minute. So any member can fill the
+  disk, which would hold up everyone's races. With 400 such callers at once, a rival's plan was
+  still done within two seconds of its time.
+- **Should README.md say how much memory the largest race needs?** With `STET_MEMORY=128M`, a race
+  of 2,000 birds from Melun still wasn't flown after a minute. A member's training flight got 503
+  `catching_up`, and `/healthz` said `ok`. It's flown at `256M`, and a restart with more loses
+  nothing.
+- **Should a clock that's briefly fast use up a race?** On Monday it was a week ahead for two
+  seconds. Sunday's race was flown with Ann's planned bird, which Bob could then see, and his entry
+  was refused as `released` with six days to go.
+- **Should the server start with a `JOIN_CODE` that isn't UTF-8?** With "Quiévrain-winter-2027" in
+  Latin-1, it started without a warning, and refused that code in JSON. It let no stranger in.
+
+### What else was tried, with nothing wrong
+
+On the built server:
+- A season of 40 lofts, with 11,507 birds' flights and 1.15 million fixes. A separate model agreed
+  with each track's leaders, flock sizes, angles and recognized landmarks, with what each bird
+  learned, and with each plan's outcomes, by the rests that it worked out from the tracks. Nearer
+  lofts placed no better. One track ended with the same fix twice, which changes no result.
+- A member leaving after that season, which changed no result or point, and joining again under the
+  same name, which showed nothing of the old loft. A request whose body came after its sender had
+  left or logged out.
+- Fourteen races of 2,000 untrained sprinters from Melun to the farthest lofts, each under a second.
+- Each file of the data cut in half or removed, which either lost nothing that was compared or
+  stopped the start. Data behind a link, a second server on the same data, and an upgrade from
+  5f075b2 with birds booked and in the air.
+- Join codes with spaces, a newline or accents, sent in the query or under a repeated idempotency
+  key. None was in the log or the data.
+- Misspelled, repeated and null fields, names that differ in case or in how an accent is typed,
+  every race from 1880 to 2499 against another time zone library, and README.md's first example.
+
+In scenes: three requests with one idempotency key behind an overdue plan, the Sunday when summer
+time begins, and an entry made in April for the next season.
