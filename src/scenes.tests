@@ -14,6 +14,11 @@ fn send_password(path: Str, name: Str) -> TestClient {
   as_user(name).with_login(anonymous().post(path, "name={name}&password={name}+password", :form))
 }
 
+pub fn leave(member: TestClient, name: Str) -> Reply {
+  password = json.object().put("password", "{name} password").finish()
+  member.with_timeout(1m).call("DELETE", "/me", password)
+}
+
 pub fn found_loft(member: TestClient, name: Str, east: Int, north: Int) -> Reply {
   position = json.object().put("east", east).put("north", north)
   member.post("/loft", json.object().put("name", name).object("position", position).finish())

@@ -1,10 +1,9 @@
-import json
-import server/scenarios { TestClient, day, hour, kill, move_clock, set_disk_fault, start, wait }
+import server/scenarios { day, hour, kill, move_clock, set_disk_fault, start, wait }
 import ./bird { Bird }
 import ./plan { Pick, Plan }
 import ./release { Release }
 import ./scenes {
-  add_bird, enter, first_race, fliers, flight_of, member_at, moment, outcomes, path_of, plan_race,
+  add_bird, enter, first_race, fliers, flight_of, leave, member_at, moment, outcomes, path_of, plan_race,
   plan_training, status_of, train, wait_until, with_server,
 }
 
@@ -180,10 +179,6 @@ test "while a full disk holds a plan up, its owner can't change its birds" with 
     expect ann.delete("/birds/{a}").text_at("error") == "bird_resting"
     expect outcomes(ann, plan) == "released"
   })
-}
-
-fn leave(member: TestClient, name: Str) -> scenarios.Reply {
-  member.call("DELETE", "/me", json.object().put("password", "{name} password").finish())
 }
 
 test "a member who leaves after a race's time is in it, even if it's overdue" with scenarios {
