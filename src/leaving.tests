@@ -1,7 +1,8 @@
 // Tests of leaving the club around the time of a race.
-import server/scenarios { TestClient, move_clock, set_disk_fault, wait }
+import server/scenarios { TestClient, move_clock, power_loss, set_disk_fault, start, wait }
 import ./scenes {
-  add_bird, enter, first_race, fliers, leave, member_at, moment, train, wait_until, with_server,
+  add_bird, enter, first_race, first_release, fliers, leave, member_at, moment, plan_race,
+  plan_training, set_clock, train, wait_until, with_server,
 }
 
 with scenarios
@@ -33,7 +34,7 @@ test "a member who leaves while a race is overdue is in it, and in its points" {
       wait_until(sunday_evening)
       set_disk_fault(:ok)
     } else {
-      move_clock(moment(sunday_evening) - Clock.now())
+      set_clock(moment(sunday_evening))
     }
 
     expect leave(cas, "cas").status() == 204
@@ -58,5 +59,65 @@ test "while a full disk holds a race up, a member who's in it can't leave" {
     set_disk_fault(:ok)
     wait(2s)
     expect fliers(bob.get(first_race)) == ["B", "C"] and cas.get("/loft").status() == 200
+  })
+}
+
+type WayIn = by_hand | by_plan | both
+
+// Bob enters B by hand, and has some training flights to be done before the race.
+fn club_before_the_race(way_in: WayIn, trainings: Backlog) -> (TestClient, TestClient) {
+  (bob, cas) = (member_at("bob", 0, 0), member_at("cas", 3000, 4000))
+  (trainee, c) = (add_bird(bob, "Trainee"), add_bird(cas, "C"))
+  expect enter(bob, first_race, add_bird(bob, "B")).status() == 201
+  for i in 0..trainings {
+    expect plan_training(bob, [trainee], "2027-03-0{i + 2}T10:00:00Z").status() == 201
+  }
+
+  if way_in is not :by_plan { expect enter(cas, first_race, c).status() == 201 }
+  if way_in is not :by_hand { expect plan_race(cas, [c]).status() == 201 }
+  (bob, cas)
+}
+
+type Backlog = Int where 0 <= it <= 4
+type Milliseconds = Int where 0 <= it <= 2_000
+type Holdup = clock_jump | slow_disk | full_disk | outage
+
+// Gets to this time in a way that leaves the timetable behind.
+fn hold_up(holdup: Holdup, until: Moment) {
+  match holdup {
+    :clock_jump => set_clock(until)
+    :slow_disk => {
+      set_disk_fault(:slow(200ms))
+      set_clock(until)
+    }
+    :full_disk => {
+      set_disk_fault(:full)
+      set_clock(until - 3s)
+      wait(3s)
+      set_disk_fault(:ok)
+    }
+    :outage => {
+      power_loss()
+      set_clock(until)
+      start([])
+    }
+  }
+}
+
+test "whoever leaves at or after the release is in the race, however late it's flown" (
+  way_in: WayIn,
+  trainings: Backlog,
+  holdup: Holdup,
+  late_by: Milliseconds,
+) {
+  with_server(() => {
+    (bob, cas) = club_before_the_race(way_in, trainings)
+    hold_up(holdup, until: first_release + Duration.from_ms(late_by))
+    expect leave(cas, "cas").status() == 204
+
+    move_clock(12h)
+    wait(10s)
+    expect fliers(bob.get(first_race)) == ["B", "C"]
+    expect league(bob).0 == ["Loft of bob", "Loft of cas"]
   })
 }

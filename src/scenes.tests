@@ -2,7 +2,7 @@
 // starts on Monday 2027-03-01, just after 09:00 UTC.
 import json
 import time
-import server/scenarios { Reply, TestClient, anonymous, as_user, wait }
+import server/scenarios { Reply, TestClient, anonymous, as_user, move_clock, wait }
 import ./main
 
 pub fn with_server(scene: fn()) { scenarios.run(main.main, scene) }
@@ -75,6 +75,11 @@ pub fn path_of(plan: Reply) -> Text {
 
 pub fn moment(text: Str) -> Moment { time.parse(text) else panic("it's a time") }
 pub fn wait_until(text: Str) { wait(moment(text) - Clock.now()) }
+
+// The clock moves by whole milliseconds, so this can end up to one late.
+pub fn set_clock(to: Moment) { move_clock(to - Clock.now().round_down(1ms)) }
+
+pub const first_release = moment("2027-03-07T08:00:00Z")
 
 // Waits until a second after the first race's release, or that much earlier.
 pub fn wait_for_first_race(early_by: Duration = 0s) {
