@@ -69,7 +69,8 @@ the plan made.
 
 What falls due while the server is down is done when it starts, in order and as of its own time.
 While one of your plans is overdue, a request to book, withdraw or retire a bird, or to leave, waits
-for it. If that takes over 10 seconds, as when the disk is full, it gets 503 `catching_up`.
+for it. If that takes over 10 seconds, as when the disk is full, it gets 503 `catching_up`. Leaving
+also waits for an overdue race that has a bird of yours.
 
 ## Keeping strangers out
 

@@ -121,3 +121,14 @@ test "whoever leaves at or after the release is in the race, however late it's f
     expect league(bob).0 == ["Loft of bob", "Loft of cas"]
   })
 }
+
+test "leaving doesn't wait for other members' race, or a training flight that's booked by hand" {
+  with_server(() => {
+    (bob, cas) = (member_at("bob", 0, 0), member_at("cas", 3000, 4000))
+    expect enter(bob, first_race, add_bird(bob, "B")).status() == 201
+    expect train(cas, [add_bird(cas, "C")], "zaventem", "{first_release}").status() == 201
+    set_disk_fault(:full)
+    wait_until(sunday_evening)
+    expect leave(cas, "cas").status() == 507  // It gets as far as the disk.
+  })
+}

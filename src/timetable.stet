@@ -99,6 +99,14 @@ pub fn is_behind(state: State, owner: Str, now: Moment) -> Bool {
   not has_passed(state, latest.at)
 }
 
+// Whether the member has to wait before they leave, so that their birds that were due to fly do.
+pub fn holds_leaver(state: State, owner: Str, now: Moment) -> Bool {
+  is_behind(state, owner, now) or state.birds.all().under(owner).values().any(bird => {
+    booking = bird.booking else return false
+    booking.at <= now and state.releases.get(booking.release)?.kind == :race
+  })
+}
+
 fn has_passed(state: State, at: Moment) -> Bool {
   if next_event(state) is some(event) { at < event.at } else { true }
 }

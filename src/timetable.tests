@@ -3,8 +3,8 @@ import ./bird { Bird }
 import ./plan { Pick, Plan }
 import ./release { Release }
 import ./scenes {
-  add_bird, enter, first_race, fliers, flight_of, leave, member_at, moment, outcomes, path_of, plan_race,
-  plan_training, status_of, train, wait_until, with_server,
+  add_bird, enter, first_race, fliers, flight_of, leave, member_at, moment, outcomes, path_of,
+  plan_race, plan_training, status_of, train, wait_until, with_server,
 }
 
 const monday = Moment.epoch() + 1000h

@@ -56,6 +56,6 @@ fn log_out(caller: SignedIn<Text>, request: Request) -> Response {
 // Ten minutes after logging in, a member has to send their password to do this.
 fn leave(caller: SignedIn<Text>, request: Request) -> Response {
   password = account.password_if_sent(request)
-  booking.wait_for_plans(caller.id)  // Birds that were due to race before they left still do.
+  booking.wait_to_leave(caller.id)
   members.delete_account(request, caller, password, database, password_grace: 600s)
 }

@@ -31,16 +31,18 @@ pub fn write(
   }
 }
 
-// For a change that a library makes. It waits until each of the member's plans whose time has come
-// has released its birds.
-pub fn wait_for_plans(owner: Str) {
+// Waits until the birds of each of the member's plans and races whose time has come have been
+// flown.
+pub fn wait_to_leave(owner: Str) {
   now = Clock.now()
-  if not timetable.wait_for(patience, state => not timetable.is_behind(state, owner, now)) {
+  if not timetable.wait_for(patience, state => not timetable.holds_leaver(state, owner, now)) {
     fail catching_up()
   }
 }
 
-fn catching_up() -> error.Error { error.unavailable("a plan is overdue", code: "catching_up") }
+fn catching_up() -> error.Error {
+  error.unavailable("a plan or a race is overdue", code: "catching_up")
+}
 
 // Fails unless the caller has this bird, and it's ready.
 pub fn book(edit state: State, tx: Tx, bird_id: Str, take booking: Booking) {
