@@ -132,3 +132,36 @@ test "leaving doesn't wait for other members' race, or a training flight that's 
     expect leave(cas, "cas").status() == 507  // It gets as far as the disk.
   })
 }
+
+test "a member who left on Monday isn't in the race, though the power failed at once" {
+  with_server(() => {
+    (bob, cas) = bob_and_cas_enter()
+    set_disk_fault(:slow(200ms))
+    expect leave(cas, "cas").status() == 204
+    power_loss()
+    set_disk_fault(:ok)
+    set_clock(moment(sunday_evening))
+    simulate(only: [], () => {
+      start([])
+      wait(2s)
+    })
+
+    expect fliers(bob.get(first_race)) == ["B"] and league(bob) == (["Loft of bob"], 1)
+  })
+}
+
+test "a member who has left a moment before the release isn't in the race" {
+  with_server(() => {
+    (bob, cas) = bob_and_cas_enter()
+    set_clock(first_release - 3s)
+    wait(first_release + Duration.from_ms(each(-30..=5)) - Clock.now().round_down(1ms))
+    asked = Clock.now()
+    expect leave(cas, "cas").status() == 204
+    answered = Clock.now()
+
+    wait(2s)
+    raced = fliers(bob.get(first_race))
+    if answered < first_release { expect raced == ["B"] }
+    if first_release <= asked { expect raced == ["B", "C"] }
+  })
+}
