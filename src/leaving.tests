@@ -1,4 +1,5 @@
 // Tests of leaving the club around the time of a race.
+import tasks
 import server/scenarios { TestClient, move_clock, power_loss, set_disk_fault, start, wait }
 import ./scenes {
   add_bird, enter, first_race, first_release, fliers, leave, member_at, moment, plan_race,
@@ -163,5 +164,33 @@ test "a member who has left a moment before the release isn't in the race" {
     raced = fliers(bob.get(first_race))
     if answered < first_release { expect raced == ["B"] }
     if first_release <= asked { expect raced == ["B", "C"] }
+  })
+}
+
+type Companions = Int where 0 <= it <= 3
+
+test "whoever has left before the release is in neither the race nor its points" (
+  way_in: WayIn,
+  trainings: Backlog,
+  holdup: Holdup,
+  companions: Companions,
+) {
+  with_server(() => {
+    (bob, cas) = club_before_the_race(way_in, trainings)
+    var leavers: List<(Text, TestClient)> = [("cas", cas)]
+    for i in 0..companions {
+      member = member_at("dirk{i}", 0, 0)
+      expect enter(member, first_race, add_bird(member, "D")).status() == 201
+      leavers.push(("dirk{i}", member))
+    }
+
+    statuses = tasks.map(leavers, ((name, member)) => leave(member, name).status())
+    expect statuses.all(status => status == 204)
+    hold_up(holdup, until: first_release)
+
+    move_clock(12h)
+    wait(10s)
+    expect fliers(bob.get(first_race)) == ["B"] and league(bob).0 == ["Loft of bob"]
+    expect bob.get("/lofts").int_at("lofts.size") == 1
   })
 }
