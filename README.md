@@ -210,15 +210,13 @@ Only tested: that nothing else gives a member away. For that, a rival tries the 
 every route but the four for accounts. The replies have to be the same on two servers that differ
 only in the member's birds, training, entries and plans.
 
-**Results (5).** Checked on every change: a release's site and time never change, it isn't flown
+**Results (5, 15).** Checked on every change: a release's site and time never change, it isn't flown
 early, and no bird is still booked for it afterward. A result and its tracks never change, though a
 member who leaves takes their training flights with them.
 
 Only tested: that a release is flown when it's due, and that entries and results survive crashes,
-power failures and a clock that's set back.
-
-Known to go wrong: if a race is flown late, a leaver's entries by hand may be in it though they left
-before its time, or missing though they left after it. REVIEWS.md has both cases.
+power failures and a clock that's set back. So is that a member who leaves before a release is out
+of the race, and one who leaves afterward is in it, however late it's flown.
 
 **Endings (6).** Proved: what's shown of a bird that's away, a report, a track, and what a race adds
 to the league are the same however the flights that are still in the air will end.

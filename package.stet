@@ -8,6 +8,7 @@ limits src/main.stet
   may edit ($DATA or data) including $MORE_DATA
   // Listing a race's entries takes time that shows how many there are. Trainings list by owner.
   only src/liberation, src/state, src/routes/trainings may use store.Table.all_with_key
+  only src/timetable may use src/liberation.owners
   // This keeps the join code's text in one module.
   only src/admission may use settings.Secret.expose
   // An outlook is only advice, so nothing that carries out a plan may go by one.

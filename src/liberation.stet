@@ -30,6 +30,11 @@ fn entries(state: State, release_id: Str, site: Landmark) -> List<Entry> {
     .map((((owner, bird_id), bird)) => entry_of(state, owner, bird_id, bird, site))
 }
 
+// The owner of each bird in `entries`. No route may call this either.
+pub fn owners(state: State, release_id: Str) -> List<Text> {
+  state.birds.all_with_key(it => it.booked_for, release_id).keys().map(((owner, _)) => owner)
+}
+
 // One member's part of `entries`. It reads nobody else's rows.
 pub fn own_entries(state: State, owner: Str, release_id: Str, site: Landmark) -> List<Entry> {
   claim every entry in result {

@@ -76,14 +76,25 @@ fn do_next(edit state: State, edit tx: Tx, operator: Operator) {
       tx.act_for(operator, owner)
       carry_out_unless_gone(edit state, edit tx, id)
     }
-    :fly(id) => liberation.liberate(edit state, id, seed: Random.below(Int.max_value()))
+    :fly(id) => {
+      owners = liberation.owners(state, id)
+      if owners.first_where(owner => has_left(tx, owner)) is some(leaver) {
+        // The flight is still due, so it's tried again without their birds.
+        tx.act_for(operator, leaver)
+        _ = state.remove_member(edit tx, leaver)
+      } else {
+        liberation.liberate(edit state, id, seed: Random.below(Int.max_value()))
+      }
+    }
   }
 }
 
-// A member's rows are deleted after their account, and the server may stop in between. Leaving
-// waits for any plan that's due, so a member who's gone had left before this one's time.
+// A member's rows are deleted after their account, and the timetable may get there in between.
+// Leaving waits for any plan or race that's due, so a member who's gone had left before its time.
+fn has_left(tx: Tx, owner: Str) -> Bool { tx.members.get(owner) is none }
+
 fn carry_out_unless_gone(edit state: State, edit tx: Tx, id: Str) {
-  if tx.members.get(tx.user_id) is none {
+  if has_left(tx, tx.user_id) {
     _ = state.remove_member(edit tx, copy tx.user_id)
   } else {
     training_id = tx.new_id()

@@ -7,6 +7,7 @@ import json { Json }
 import settings
 import tasks
 import web
+import server/members
 import server/rules
 import server/saved_state
 import server/saved_state_disk
@@ -48,9 +49,15 @@ const database = saved_state.Database<Backdated>.new()
 
 fn longest_name(start: Str) -> Name { Name.of(start.pad_end(40, 'x')) else panic("it fits") }
 
-fn save_entries(race: Fixture) {
-  for i in 0..max_lofts {
-    owner = "member-{i}"
+// Returns the new member's id.
+fn save_member(name: Str) -> Text {
+  database.change(rules.no_caller(), (_, tx) => {
+    members.add_account(edit tx, name, members.no_password(), database).id
+  })
+}
+
+fn save_entries(owners: [Text], race: Fixture) {
+  for i, owner in owners {
     database.change(rules.no_caller(), (state, tx) => {
       position = Point { east: i % 15 * 2_000 - 14_000, north: i / 15 * 2_000 - 13_000 }
       state.lofts.put(owner, Loft { name: longest_name("Loft {i}"), position })
@@ -111,8 +118,9 @@ fn main() {
   melun = calendar.fixtures_of(2023)[3]
   to_come = calendar.fixtures_of(3000)
   with saved_state.Store = saved_state_disk.open_in(database, "data") {
-    save_entries(melun)
-    save_entries(to_come[0])
+    owners = List.filled_by(max_lofts, i => save_member("member{i}"))
+    save_entries(owners, melun)
+    save_entries(owners, to_come[0])
     for race in calendar.fixtures_of(2022) { save_results(race) }
     database.close()
   }
