@@ -1,8 +1,8 @@
 import tasks
-import server/scenarios { TestClient, move_clock, wait }
+import server/scenarios { TestClient, move_clock, start, wait }
 import /src/scenes {
-  add_bird, enter, first_race, member_at, path_of, plan_race, plan_training, sign_up, status_of,
-  train, wait_for_first_race, with_server,
+  add_bird, enter, first_race, fliers, member_at, moment, path_of, plan_race, plan_training,
+  set_clock, sign_up, status_of, train, wait_for_first_race, with_server,
 }
 
 with scenarios
@@ -113,6 +113,41 @@ test "a member has at most 40 plans waiting" {
     expect refusal(ann.delete(first)) == (409, "released")
     statuses = tasks.map_index(2, _ => plan_training(ann, [a], tuesday).status())
     expect statuses.sorted() == [201, 409]
+  })
+}
+
+test "a member can't plan while 100 of their plans had their time in the last 24 hours" {
+  set_time_limit(120s)
+  with_server(() => {
+    (ann, bob) = (member_at("ann", 3000, 4000), member_at("bob", 0, 0))
+    (a, b, c) = (add_bird(ann, "A"), add_bird(ann, "B"), add_bird(ann, "C"))
+    expect plan_race(ann, [b]).status() == 201
+    for i in 0..100 {
+      asked = moment("2027-03-01T10:00:00Z") + 1m * i
+      set_clock(asked)
+      expect plan_training(ann, [a], "{asked + 30s}").status() == 201
+    }
+
+    set_clock(moment("2027-03-01T11:40:00Z"))
+    for _ in 0..2 {
+      expect refusal(plan_training(ann, [a], in_time(30s))) == (409, "too_many_plans")
+      expect refusal(plan_race(ann, [a], "2027-03-14")) == (409, "too_many_plans")
+      start([])
+    }
+
+    expect refusal(plan_race(ann, [a])) == (409, "already_planned")
+    expect train(ann, [c], "zaventem").status() == 201
+    expect plan_training(bob, [add_bird(bob, "Bob's")], tuesday).status() == 201
+
+    set_clock(moment(tuesday) + 29s)
+    expect plan_training(ann, [a], in_time(30s)).text_at("message")
+      == "100 of your plans have had their time in the last 24 hours."
+    set_clock(moment(tuesday) + 31s)
+    expect plan_training(ann, [a], in_time(30s)).status() == 201
+
+    wait_for_first_race()
+    expect fliers(bob.get(first_race)) == ["B"]
+    expect ann.get("/plans?limit=200").int_at("plans.size") == 102
   })
 }
 
