@@ -13,6 +13,7 @@ import ./track { Fix, overlooks_nothing, passes, recognizes_only }
 pub const max_lofts = 200
 pub const max_birds_per_loft = 20
 pub const max_waiting_plans = 40
+pub const max_recent_plans = 100
 
 pub data LoftIndexes { name: store.Index<Text> }
 
@@ -83,6 +84,11 @@ pub fn State.team_size(self, owner: Str, release_id: Str) -> Int {
 
 fn State.overdue_plans(self, owner: Str, now: Moment) -> Int {
   @plans.all_by(it => it.waiting).under(owner).through((owner, now)).count()
+}
+
+// How many of a member's plans had their time less than 24 hours ago.
+pub fn State.recent_plans(self, owner: Str, now: Moment) -> Int {
+  @plans.all_by(it => it.time).under(owner).after((owner, now - 24h)).through((owner, now)).count()
 }
 
 // Deletes a batch of a removed member's rows, and returns whether there may be more. The library
@@ -245,6 +251,12 @@ pub State is saved_state.Stored {
     kept_plans_stand =
       tx.keeps_rule("a plan is made or canceled before its time, and done once", plans_stand)
     proved require kept_plans_stand
+
+    plans_are_rationed = plans.all_changes(before.plans, ((owner, _), was, _) => {
+      was is not none or before.recent_plans(owner, tx.now) < max_recent_plans
+    })
+
+    tx.guard_rule("a member who has had 100 plans in 24 hours adds none", plans_are_rationed)
 
     // A new bird is in no plan, and a member who has left has no loft.
     waits_for_plans = birds.all_changes(before.birds, ((owner, _), was, _) => {

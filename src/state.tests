@@ -232,6 +232,23 @@ test "a plan is made or canceled before its time, and done once" {
   }
 }
 
+test "a member who has had 100 plans in 24 hours adds none" {
+  (now, rule) = (Moment.epoch(), "a member who has had 100 plans in 24 hours adds none")
+  for (owner, ago, expected) in [
+    ("ann", -1us, ""),
+    ("ann", 0s, rule),
+    ("ann", 24h - 1us, rule),
+    ("ann", 24h, ""),
+    ("bo", 1h, ""),
+  ] {
+    var before = club()
+    for i in 0..99 { before.plans.insert(("ann", "{i}"), plan_at(now - 1h)) }
+    before.plans.insert((owner, "hundredth"), plan_at(now - ago))
+    expect broken_rule(before, "ann", state => state.plans.insert(("ann", "p"), plan_at(now + 1h)))
+      == expected
+  }
+}
+
 test "while a plan is overdue, only plans change its owner's birds" {
   rule = "while a plan is overdue, only plans change its owner's birds"
   for (delay, expected) in [(1ms, ""), (0ms, rule)] {
