@@ -50,6 +50,9 @@
 - A plan names 1 to 20 different birds of the member's own, with any status, and is for a training
   flight or a race. Its time is later than now, and at most 28 days of 24 hours ahead.
 - A member has at most one plan for each race, and at most 40 plans whose time is still to come.
+- A member can't add a plan while 100 or more of theirs had their time less than 24 hours ago. That
+  goes by the clock, so an overdue plan counts, and a cancelled one doesn't. If both limits are met,
+  the message names the one on waiting plans.
 - A plan is refused for the first of these: its body, a date with no race, its time, `no_loft`,
   `too_close`, a bird, `already_planned` and `too_many_plans`. A race that has been flown is
   `in_the_past`, even if the clock has been set back.

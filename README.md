@@ -43,6 +43,10 @@ you can still book them by hand or retire them. Then it releases those that are 
 fills your team to 10 after your entries by hand. At one moment, the race's plan goes first, and
 then training plans in the order that you made them.
 
+You also can't add a plan while 100 or more of yours had their time less than 24 hours ago.
+Cancelled plans don't count, and those that are waiting are still carried out. Both this limit and
+that of 40 get 409 `too_many_plans`, whose message says which was met.
+
 While its `stage` is `waiting`, each bird has an `outlook`, which is worked out afresh for each
 request. It's the first of these that fits:
 
@@ -248,7 +252,8 @@ code isn't in a reply, the log or the saved data, and that members keep everythi
 Checked on every change: no plan is carried out before an earlier plan or flight, or a training plan
 before a race's of the same moment, and no flight goes before a plan of its own time or earlier.
 While a plan is overdue, its owner's birds change only by plans and flights, or go with the loft. A
-loft has at most 10 birds in a race, and a member one plan for it.
+loft has at most 10 birds in a race, and a member one plan for it. A member who has had 100 plans in
+the last 24 hours adds none.
 
 Only tested: that each plan does get carried out, through crashes, power failures and a full disk;
 the order of training plans for one moment; counting the entries by hand; that leaving waits for an

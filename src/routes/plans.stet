@@ -7,7 +7,7 @@ import server/verbs { Verbs }
 import /src/landmark { Landmark }
 import /src/outlook { Outlook }
 import /src/plan { Fate, Pick, Plan }
-import /src/state { State, database, max_waiting_plans }
+import /src/state { State, database, max_recent_plans, max_waiting_plans }
 import ./races
 import ./trainings { Team, Wanted }
 
@@ -108,6 +108,13 @@ fn add(caller: SignedIn<Text>, request: Request, new: NewPlan) -> Response {
     waiting = state.plans.all_by(it => it.waiting).under(tx.user_id).after((tx.user_id, tx.now))
     if waiting.count() >= max_waiting_plans {
       fail error.conflict("You have all the plans waiting that you may.", code: "too_many_plans")
+    }
+
+    if state.recent_plans(tx.user_id, tx.now) >= max_recent_plans {
+      fail error.conflict(
+        "100 of your plans have had their time in the last 24 hours.",
+        code: "too_many_plans",
+      )
     }
 
     state.plans.insert((tx.user_id, id), plan)

@@ -1,8 +1,8 @@
 import tasks
 import server/scenarios { TestClient, move_clock, start, wait }
 import /src/scenes {
-  add_bird, enter, first_race, fliers, member_at, moment, path_of, plan_race, plan_training,
-  set_clock, sign_up, status_of, train, wait_for_first_race, with_server,
+  add_bird, enter, first_race, fliers, member_at, moment, outcomes, path_of, plan_race,
+  plan_training, set_clock, sign_up, status_of, train, wait_for_first_race, with_server,
 }
 
 with scenarios
@@ -107,6 +107,7 @@ test "a member has at most 40 plans waiting" {
     first = path_of(plan_training(ann, [a], "2027-03-01T10:00:00Z"))
     for _ in 1..40 { expect plan_training(ann, [a], tuesday).status() == 201 }
     expect refusal(plan_race(ann, [a])) == (409, "too_many_plans")
+    expect plan_race(ann, [a]).text_at("message") == "You have all the plans waiting that you may."
     expect plan_race(bob, [add_bird(bob, "B")]).status() == 201
 
     wait(1h)
@@ -148,6 +149,24 @@ test "a member can't plan while 100 of their plans had their time in the last 24
     wait_for_first_race()
     expect fliers(bob.get(first_race)) == ["B"]
     expect ann.get("/plans?limit=200").int_at("plans.size") == 102
+  })
+}
+
+test "canceled plans don't count toward the 100, and those that wait go ahead past it" {
+  set_time_limit(120s)
+  with_server(() => {
+    ann = member_at("ann", 3000, 4000)
+    (a, b) = (add_bird(ann, "A"), add_bird(ann, "B"))
+    for _ in 0..3 {
+      _ = tasks.map_index(33, _ => path_of(plan_training(ann, [a], in_time(5s))))
+      expect ann.delete(path_of(plan_training(ann, [a], in_time(5s)))).status() == 204
+      wait(10s)
+    }
+
+    last = [a, a, b].map(bird => path_of(plan_training(ann, [bird], in_time(5s))))
+    wait(10s)
+    expect last.map(plan => outcomes(ann, plan)) == ["away", "away", "released"]
+    expect refusal(plan_race(ann, [a])) == (409, "too_many_plans")
   })
 }
 
