@@ -1,0 +1,100 @@
+// Tests that a bird that a plan shows as `released` flies. Carrying out the plan and flying its
+// birds are two changes, and these try to get between them.
+import tasks
+import server/scenarios { TestClient, move_clock, set_disk_fault, start, wait }
+import ./scenes {
+  add_bird, enter, first_race, first_release, fliers, flight_of, leave, member_at, outcomes,
+  path_of, plan_race, plan_training, set_clock, with_server,
+}
+
+with scenarios
+
+fn is_refused(reply: scenarios.Reply) -> Bool {
+  reply.status() == 409 and reply.text_at("error") == "released"
+}
+
+// Turns the disk slow a second before the first race.
+fn slow_down() {
+  set_clock(first_release - 3s)
+  wait(2s)
+  set_disk_fault(:slow(200ms))
+}
+
+// 100 ms after the release, a plan of that time is still being saved. 5 s after, it has been flown.
+fn set_clock_back(after: Duration) {
+  wait(first_release + after - Clock.now())
+  move_clock(-5m)
+}
+
+test "a bird that a plan has released can't be withdrawn once the clock is set back" {
+  with_server(() => {
+    ann = member_at("ann", 3000, 4000)
+    a = add_bird(ann, "A")
+    plan = path_of(plan_race(ann, [a]))
+    if each(false, true) { expect enter(ann, first_race, a).status() == 201 }
+    slow_down()
+    set_clock_back(after: each(100ms, 5s))
+    wait(2s)
+    if each(false, true) { start([]) }
+    expect outcomes(ann, plan) == "released"
+    expect is_refused(ann.delete("{first_race}/entries/{a}"))
+
+    wait(5h)
+    expect fliers(ann.get(first_race)) == ["A"]
+  })
+}
+
+test "a plan's training flight can't be canceled once the clock is set back" {
+  with_server(() => {
+    ann = member_at("ann", 3000, 4000)
+    plan = path_of(plan_training(ann, [add_bird(ann, "A")], "{first_release}"))
+    slow_down()
+    set_clock_back(after: each(100ms, 5s))
+    wait(2s)
+    if each(false, true) { start([]) }
+    expect outcomes(ann, plan) == "released"
+    expect is_refused(ann.delete("/trainings/{ann.get(plan).text_at("training")}"))
+
+    wait(5h)
+    flight = flight_of(ann, plan)
+    expect flight.text_at("stage") == "finished" and fliers(flight) == ["A"]
+  })
+}
+
+test "leaving waits for a bird that a plan has released, even if the clock is set back" {
+  with_server(() => {
+    (ann, bob) = (member_at("ann", 3000, 4000), member_at("bob", 0, 0))
+    plan = path_of(plan_race(ann, [add_bird(ann, "A")]))
+    slow_down()
+    set_clock_back(after: 100ms)
+    wait(2s)
+    expect outcomes(ann, plan) == "released"
+    refused = leave(ann, "ann")
+    expect refused.status() == 503 and refused.text_at("error") == "catching_up"
+
+    set_clock(first_release)
+    expect leave(ann, "ann").status() == 204 and fliers(bob.get(first_race)) == ["A"]
+  })
+}
+
+test "a request to leave waits for a bird that's released while it's under way" {
+  with_server(() => {
+    (ann, bob) = (member_at("ann", 3000, 4000), member_at("bob", 0, 0))
+    plan = path_of(plan_race(ann, [add_bird(ann, "A")]))
+    slow_down()
+
+    // After these, checking her password takes over a second.
+    for _ in 0..5 { expect leave(ann, "wrong").status() == 403 }
+    (left, _) = tasks.all(
+      () => leave(ann, "ann"),
+      () => {
+        set_clock_back(after: 100ms)
+        wait(250ms)
+        expect outcomes(ann, plan) == "released"
+      },
+    )
+
+    wait(5h)
+    expect fliers(bob.get(first_race)) == ["A"] and left.text_at("error") == "catching_up"
+  })
+}
