@@ -24,6 +24,12 @@ pub fn Plan.turn(self) -> (Moment, Int) {
 
 pub fn race_turn(at: Moment) -> (Moment, Int) { (at, 0) }
 
+pub fn Plan.has_released(self, bird_id: Str, release_id: Str) -> Bool {
+  done = @done else return false
+  i = @birds.find_where(pick => pick.bird_id == bird_id) else return false
+  done.fates[i] is :released and (@race else done.training) == release_id
+}
+
 // What becomes of each of the plan's birds. Pass them as they are at its time, with none for one
 // that's retired, and the number that the loft has entered by hand in its race.
 pub fn Plan.fates(self, birds: [Bird?], entered: Int) -> List<Fate> {

@@ -4,7 +4,7 @@ import tasks
 import server/scenarios { TestClient, move_clock, set_disk_fault, start, wait }
 import ./scenes {
   add_bird, enter, first_race, first_release, fliers, flight_of, leave, member_at, outcomes,
-  path_of, plan_race, plan_training, set_clock, with_server,
+  path_of, plan_race, plan_training, set_clock, train, with_server,
 }
 
 with scenarios
@@ -96,5 +96,41 @@ test "a request to leave waits for a bird that's released while it's under way" 
 
     wait(5h)
     expect fliers(bob.get(first_race)) == ["A"] and left.text_at("error") == "catching_up"
+  })
+}
+
+type Step = withdraw | retire | train | cancel_plan | leave | restart | set_back(seconds: u16)
+type Steps = List<Step> where it.size <= 5
+type Milliseconds = Int where 250 <= it <= 600
+
+test "whatever its owner and the clock do next, a bird that's shown as released flies" (
+  seen_after: Milliseconds,
+  steps: Steps,
+) {
+  with_server(() => {
+    (ann, bob) = (member_at("ann", 3000, 4000).with_timeout(1m), member_at("bob", 0, 0))
+    a = add_bird(ann, "A")
+    plan = path_of(plan_race(ann, [a]))
+
+    // Bob's plan is saved between hers and the flight.
+    expect plan_training(bob, [add_bird(bob, "B")], "{first_release}").status() == 201
+    slow_down()
+    wait(1s + Duration.from_ms(seen_after))
+    expect outcomes(ann, plan) == "released"
+    for step in steps {
+      match step {
+        :withdraw => _ = ann.delete("{first_race}/entries/{a}")
+        :retire => _ = ann.delete("/birds/{a}")
+        :train => _ = train(ann, [a], "zaventem")
+        :cancel_plan => _ = ann.delete(plan)
+        :leave => _ = leave(ann, "ann")
+        :restart => start([])
+        :set_back(seconds) => move_clock(-1s * Int(seconds))
+      }
+    }
+
+    set_clock(first_release + 5h)
+    wait(3s)
+    expect fliers(bob.get(first_race)) == ["A"]
   })
 }

@@ -2,7 +2,7 @@
 import unicode
 import server/saved_state { Tx }
 import server/store
-import ./bird { Bird }
+import ./bird { Bird, Booking }
 import ./geography { is_distance }
 import ./landmark { Landmark }
 import ./loft { Loft }
@@ -89,6 +89,12 @@ fn State.overdue_plans(self, owner: Str, now: Moment) -> Int {
 // How many of a member's plans had their time less than 24 hours ago.
 pub fn State.recent_plans(self, owner: Str, now: Moment) -> Int {
   @plans.all_by(it => it.time).under(owner).after((owner, now - 24h)).through((owner, now)).count()
+}
+
+// Whether one of a member's plans shows this bird as released in the booking's flight.
+pub fn State.has_released(self, owner: Str, bird_id: Str, booking: Booking) -> Bool {
+  plans = @plans.all_by(it => it.time).under((owner, booking.at)).values()
+  plans.any(plan => plan.has_released(bird_id, booking.release))
 }
 
 // Deletes a batch of a removed member's rows, and returns whether there may be more. The library
@@ -268,6 +274,16 @@ pub State is saved_state.Stored {
     })
 
     tx.guard_rule("while a plan is overdue, only plans change its owner's birds", waits_for_plans)
+
+    released_birds_fly = birds.all_changes(before.birds, ((owner, id), was, now) => {
+      booking = was?.booking else return true
+      now?.booking == booking
+        or tracks.has((booking.release, id))
+        or not lofts.has(owner)
+        or not before.has_released(owner, id, booking)
+    })
+
+    tx.guard_rule("a bird that a plan has released isn't withdrawn", released_birds_fly)
 
     plans_in_order = plans.all_changes(before.plans, (_, _, now) => {
       plan = now else return true

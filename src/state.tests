@@ -1,7 +1,6 @@
 // These tests break each rule in `State.rules` on purpose. The routes never do, so nothing else
 // would notice if a rule were weakened or removed.
 import ./basketing { carry_out }
-import ./bird { Booking }
 import ./geography { Point, clubhouse }
 import ./liberation { liberate }
 import ./plan { Done, Pick }
@@ -261,6 +260,21 @@ test "while a plan is overdue, only plans change its owner's birds" {
 
   due = club_planning(plan_at(Moment.epoch()))
   expect broken_rule(due, "ann", state => carry_out(edit state, "ann", "p", training_id: "t")) == ""
+}
+
+test "a bird that a plan has released isn't withdrawn" {
+  plan = Plan { ..plan_at(Moment.epoch() + 1h), race: each(none, "r") }
+  var before = club_planning(plan)
+  carry_out(edit before, "ann", "p", training_id: "t")
+  unbooked = Bird("Blue", :stayer, :bold)
+  expect broken_rule(before, "ann", state => state.birds.put(("ann", "blue"), unbooked))
+    == "a bird that a plan has released isn't withdrawn"
+
+  // This plan finds the bird booked for another flight.
+  before = club_planning(plan)
+  rebook(edit before, "other", plan.at)
+  carry_out(edit before, "ann", "p", training_id: "t")
+  expect broken_rule(before, "ann", state => state.birds.put(("ann", "blue"), unbooked)) == ""
 }
 
 test "plans and flights go in order of time" {
