@@ -27,6 +27,7 @@
 14. An outlook is only advice. It has no say in whether a plan is accepted, or in what it releases.
 15. If I leave before a race's release I'm not in it, and if I leave afterward I am, however late
     it's flown.
+16. A bird that my plan shows as `released` flies.
 
 ## Other rules
 - `JOIN_CODE` holds the join code, which serves any number of members until the server is restarted
@@ -75,7 +76,11 @@
 - From a plan's time until its birds have been released, its owner's requests to book, withdraw or
   retire a bird, or to leave, wait for it. After 10 seconds they get 503 `catching_up`.
 - From a race's release until it's flown, leaving waits in the same way if the member has a bird in
-  it. A request to leave that's under way at the release may go either way.
+  it. A request to leave that's under way at the release may go either way. Its password is checked
+  before it waits.
+- Once a plan shows a bird as `released`, withdrawing it or cancelling its flight gets 409
+  `released`, whatever the clock says. If the clock is set back before the bird is flown, it flies
+  when its time comes round again, and until then its owner's leaving waits and gets 503.
 - A distance is a straight line, rounded down to a meter, and a time is rounded up to a millisecond.
   The speed that's shown is rounded down to three places, and isn't used for ranking.
 - Equal speeds or points share a place, and the next is skipped, as in 1, 1, 3.

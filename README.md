@@ -74,7 +74,9 @@ the plan made.
 What falls due while the server is down is done when it starts, in order and as of its own time.
 While one of your plans is overdue, a request to book, withdraw or retire a bird, or to leave, waits
 for it. If that takes over 10 seconds, as when the disk is full, it gets 503 `catching_up`. Leaving
-also waits for an overdue race that has a bird of yours.
+also waits for an overdue race that has a bird of yours, and for any bird that a plan has released
+to be flown. Withdrawing such a bird or cancelling its flight gets 409 `released`, even if the clock
+has been set back.
 
 ## Keeping strangers out
 
@@ -239,7 +241,7 @@ Only tested: reading `JOIN_CODE` and passing it to the route, refusing to start 
 reading `code` from each kind of body, and that the right code does get an account. So is that the
 code isn't in a reply, the log or the saved data, and that members keep everything when it changes.
 
-**Plans (10, 11, 12).** Proved:
+**Plans (10, 11, 12, 16).** Proved:
 - Only its owner makes or cancels a plan, and only before its time, unless they leave. It isn't
   carried out early or twice, and nothing else about it ever changes.
 - Whichever job carries out a plan, it books exactly those of its birds that are ready at its time
@@ -253,13 +255,14 @@ Checked on every change: no plan is carried out before an earlier plan or flight
 before a race's of the same moment, and no flight goes before a plan of its own time or earlier.
 While a plan is overdue, its owner's birds change only by plans and flights, or go with the loft. A
 loft has at most 10 birds in a race, and a member one plan for it. A member who has had 100 plans in
-the last 24 hours adds none.
+the last 24 hours adds none. A bird that a plan has released stays booked until it's flown, unless
+it goes with the loft.
 
 Only tested: that each plan does get carried out, through crashes, power failures and a full disk;
 the order of training plans for one moment; counting the entries by hand; that leaving waits for an
-overdue plan; what `POST /plans` refuses; and how plans are shown and listed. So is that plans tell
-a rival nothing and their owner no ending, by the comparisons of two servers above. NOTES.md has the
-one known exception.
+overdue plan and for the birds that it released; what `POST /plans` refuses; and how plans are shown
+and listed. So is that plans tell a rival nothing and their owner no ending, by the comparisons of
+two servers above. NOTES.md has the one known exception.
 
 **Outlooks (12, 13, 14).** Proved, given a bird and its owner's waiting plans:
 - Its outlook is the one in the table above. While it's out on a flight, that's `unsure`, however

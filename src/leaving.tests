@@ -52,10 +52,19 @@ test "while a full disk holds a race up, a member who's in it can't leave" {
     (bob, cas) = bob_and_cas_enter()
     set_disk_fault(:full)
     wait_until(sunday_evening)
-    asked = Clock.now()
-    refused = leave(cas, "cas")
+    asked = Clock.monotonic()
+    set_back_by = each(0h, 24h)
+    (refused, _) = tasks.all(
+      () => leave(cas, "cas"),
+      () => {
+        wait(1s)
+        move_clock(-set_back_by)
+      },
+    )
+
+    move_clock(set_back_by)
     expect refused.status() == 503 and refused.text_at("error") == "catching_up"
-    expect 10s <= Clock.now() - asked < 11s
+    expect 10s <= Clock.monotonic() - asked < 11s
 
     set_disk_fault(:ok)
     wait(2s)

@@ -44,6 +44,17 @@ test "a bird that a plan has released can't be withdrawn once the clock is set b
   })
 }
 
+test "a plan doesn't hold an entry that it doesn't list" {
+  with_server(() => {
+    ann = member_at("ann", 3000, 4000)
+    (a, b) = (add_bird(ann, "A"), add_bird(ann, "B"))
+    expect plan_race(ann, [a]).status() == 201 and enter(ann, first_race, b).status() == 201
+    slow_down()
+    set_clock_back(after: 100ms)
+    expect ann.delete("{first_race}/entries/{b}").status() == 204
+  })
+}
+
 test "a plan's training flight can't be canceled once the clock is set back" {
   with_server(() => {
     ann = member_at("ann", 3000, 4000)

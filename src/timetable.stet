@@ -110,11 +110,14 @@ pub fn is_behind(state: State, owner: Str, now: Moment) -> Bool {
   not has_passed(state, latest.at)
 }
 
-// Whether the member has to wait before they leave, so that their birds that were due to fly do.
+// Whether the member has to wait before they leave, so that their birds that were due to fly do. A
+// bird that a plan has released is due, even if the clock has been set back since.
 pub fn holds_leaver(state: State, owner: Str, now: Moment) -> Bool {
-  is_behind(state, owner, now) or state.birds.all().under(owner).values().any(bird => {
+  if is_behind(state, owner, now) { return true }
+  state.birds.all().under(owner).to_list().any((((_, id), bird)) => {
     booking = bird.booking else return false
-    booking.at <= now and state.releases.get(booking.release)?.kind == :race
+    state.has_released(owner, id, booking)
+      or (booking.at <= now and state.releases.get(booking.release)?.kind == :race)
   })
 }
 

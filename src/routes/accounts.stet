@@ -7,6 +7,7 @@ import server/members
 import server/verbs { Verbs }
 import /src/admission { Admission }
 import /src/state { database, State }
+import /src/timetable
 import ./booking
 
 pub fn add_routes(edit router: http.Router<Text>) {
@@ -55,7 +56,16 @@ fn log_out(caller: SignedIn<Text>, request: Request) -> Response {
 
 // Ten minutes after logging in, a member has to send their password to do this.
 fn leave(caller: SignedIn<Text>, request: Request) -> Response {
-  password = account.password_if_sent(request)
-  booking.wait_to_leave(caller.id)
-  members.delete_account(request, caller, password, database, password_grace: 600s)
+  asked = Clock.now()  // This still counts if the clock is set back while they wait.
+  members.confirm_caller(request, caller, account.password_if_sent(request), database, grace: 600s)
+  booking.write_when(
+    request,
+    caller,
+    (state, tx) => not timetable.holds_leaver(state, tx.user_id, max(asked, tx.now)),
+    (_, tx) => {
+      tx.allow_when_full()
+      members.remove_account(edit tx, copy tx.user_id, members.as_self(), database)
+      http.empty(204)
+    },
+  )
 }

@@ -15,10 +15,26 @@ pub fn write(
   caller: SignedIn<Text>,
   change: saved_state.Edit<State, Response>,
 ) -> Response {
+  write_when(
+    request,
+    caller,
+    (state, tx) => not timetable.is_behind(state, tx.user_id, tx.now),
+    change,
+  )
+}
+
+// Makes a change once the timetable has got far enough. That's tested in the change itself, so that
+// no plan can be carried out in between.
+pub fn write_when(
+  request: Request,
+  caller: SignedIn<Text>,
+  has_caught_up: fn(State, Tx) -> Bool,
+  change: saved_state.Edit<State, Response>,
+) -> Response {
   deadline = Clock.monotonic() + patience
   loop {
     return database.write(request, caller, (state, tx) => {
-      if timetable.is_behind(state, tx.user_id, tx.now) {
+      if not has_caught_up(state, tx) {
         tx.rollback()  // so that this request may write again
         fail catching_up()
       }
@@ -28,15 +44,6 @@ pub fn write(
       if e.client_code() != "catching_up" or not timetable.pause(deadline) { fail e }
       continue
     }
-  }
-}
-
-// Waits until the birds of each of the member's plans and races whose time has come have been
-// flown.
-pub fn wait_to_leave(owner: Str) {
-  now = Clock.now()
-  if not timetable.wait_for(patience, state => not timetable.holds_leaver(state, owner, now)) {
-    fail catching_up()
   }
 }
 
@@ -52,11 +59,18 @@ pub fn book(edit state: State, tx: Tx, bird_id: Str, take booking: Booking) {
 }
 
 // Fails unless the caller has this bird, and it's waiting for this release.
-pub fn withdraw(edit state: State, tx: Tx, bird_id: Str, release_id: Str) {
+pub fn withdraw(edit state: State, tx: Tx, bird_id: Str, booking: Booking) {
+  // A plan can be done before its time if the machine's clock has been set back.
+  if state.has_released(tx.user_id, bird_id, booking) { fail released() }
+
   var bird = error.found(state.birds.get((tx.user_id, bird_id)))
-  if bird.booking?.release != release_id { fail error.not_found() }
+  if bird.booking?.release != booking.release { fail error.not_found() }
   if not bird.withdraw(tx.now) { fail refusal(bird.status(tx.now)) }
   state.birds.put((tx.user_id, bird_id), bird)
+}
+
+pub fn released() -> error.Error {
+  error.conflict("The birds have been released.", code: "released")
 }
 
 pub fn refusal(status: Status) -> error.Error {

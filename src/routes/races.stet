@@ -86,9 +86,7 @@ fn add_entry(caller: SignedIn<Text>, request: Request, day: Date, new: NewEntry)
     (id, race) = (fixture.id(), race_of(state, fixture))
 
     // A race can have an outcome before its time if the machine's clock has been set back.
-    if race.at <= tx.now or race.outcome is not none {
-      fail error.conflict("The birds have been released.", code: "released")
-    }
+    if race.at <= tx.now or race.outcome is not none { fail booking.released() }
 
     if calendar.next_fixture(tx.now).day != day {
       fail error.conflict("Only the next race is open for entries.", code: "not_open")
@@ -107,11 +105,10 @@ fn add_entry(caller: SignedIn<Text>, request: Request, day: Date, new: NewEntry)
 fn withdraw(caller: SignedIn<Text>, request: Request, day: Date, bird: Str) -> Response {
   fixture = fixture_on(day)
   booking.write(request, caller, (state, tx) => {
-    if race_of(state, fixture).at <= tx.now {
-      fail error.conflict("The birds have been released.", code: "released")
-    }
+    at = race_of(state, fixture).at
+    if at <= tx.now { fail booking.released() }
 
-    booking.withdraw(edit state, tx, bird, fixture.id())
+    booking.withdraw(edit state, tx, bird, Booking { release: fixture.id(), at })
     http.empty(204)
   })
 }

@@ -104,12 +104,10 @@ fn show_track(caller: SignedIn<Text>, request: Request, id: Str, bird: Str) -> T
 fn cancel(caller: SignedIn<Text>, request: Request, id: Str) -> Response {
   booking.write(request, caller, (state, tx) => {
     release = own_training(state, tx.user_id, id)
-    if release.outcome is not none or release.at <= tx.now {
-      fail error.conflict("The birds have been released.", code: "released")
-    }
+    if release.outcome is not none or release.at <= tx.now { fail booking.released() }
 
     for entry in liberation.own_entries(state, tx.user_id, id, release.site) {
-      booking.withdraw(edit state, tx, entry.bird_id, id)
+      booking.withdraw(edit state, tx, entry.bird_id, Booking { release: id, at: release.at })
     }
 
     state.releases.remove(id)
