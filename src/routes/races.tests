@@ -1,8 +1,8 @@
 import tasks
-import server/scenarios { day, hour, minute, move_clock, wait }
+import server/scenarios { day, hour, minute, move_clock, set_disk_fault, wait }
 import /src/scenes {
-  add_bird, enter, first_race, member_at, second_race, status_of, train, wait_for_first_race,
-  with_server,
+  add_bird, enter, first_race, first_release, fliers, member_at, plan_race, second_race, set_clock,
+  status_of, train, wait_for_first_race, with_server,
 }
 
 with scenarios
@@ -101,6 +101,30 @@ test "a bird that's withdrawn as the race is released either flies or stays read
       expect owner.get(first_race).contains(bird) == flies
       expect status_of(owner, bird) == if flies { "away" } else { "ready" }
     }
+  })
+}
+
+test "a race isn't finished while its only entry or plan is being saved" {
+  with_server(() => {
+    (ann, bob) = (member_at("ann", 3000, 4000), member_at("bob", 0, 0))
+    (a, is_planned) = (add_bird(ann, "A"), each(false, true))
+    set_disk_fault(:slow(200ms))
+    set_clock(first_release - 3s)
+    wait(3s - 50ms)
+    (sent, stages) = tasks.all(
+      () => if is_planned { plan_race(ann, [a]) } else { enter(ann, first_race, a) },
+      () => {
+        wait(100ms)
+        tasks.all(
+          () => bob.get(first_race).text_at("stage"),
+          () => bob.get("/races").text_at("races.13.stage"),
+        )
+      },
+    )
+
+    expect sent.status() == 201 and stages == ("flying", "flying")
+    wait(2s)
+    expect fliers(bob.get(first_race)) == ["A"]
   })
 }
 
