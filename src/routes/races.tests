@@ -128,6 +128,61 @@ test "a race isn't finished while its only entry or plan is being saved" {
   })
 }
 
+// Each of these puts Ann's bird in the race. The last frees it for a plan.
+type LastRequest = enter | plan | cancel_training
+type Milliseconds = Int where 0 <= it <= 300
+
+table DiskSpeed | delay: Duration {
+  quick         | 1ms
+  slow          | 200ms
+  crawling      | 20s
+  stuck         | 100s
+}
+
+test "a race that has been seen as finished never changes, however long a save takes" (
+  last: LastRequest,
+  early_by: Milliseconds,
+  disk: DiskSpeed,
+) {
+  with_server(() => {
+    (ann, bob) =
+      (member_at("ann", 3000, 4000).with_timeout(1h), member_at("bob", 0, 0).with_timeout(1h))
+    a = add_bird(ann, "A")
+    var training = ""
+    if last is :cancel_training {
+      training = train(ann, [a], "zaventem", "2027-03-09T10:00:00Z").text_at("id")
+      expect plan_race(ann, [a]).status() == 201
+    }
+
+    set_clock(first_release - 3s)
+    wait(3s - Duration.from_ms(early_by))
+    set_disk_fault(:slow(disk.delay))
+    (_, looks) = tasks.all(
+      () => match last {
+        :enter => enter(ann, first_race, a)
+        :plan => plan_race(ann, [a])
+        :cancel_training => ann.delete("/trainings/{training}")
+      },
+      () => tasks.map([0ms, 3ms, 50ms, 2s, 31s, 45s, 61s, 90s], after => {
+        wait(first_release + after - Clock.now())
+        tasks.all(() => bob.get(first_race), () => bob.get("/races"))
+      }),
+    )
+
+    set_disk_fault(:ok)
+    wait(disk.delay + 2s)
+    move_clock(5h)
+    result = bob.get(first_race)
+    expect result.text_at("stage") == "finished"
+    for (race, program) in looks {
+      if race.contains("finished") { expect race.body == result.body }
+      if program.status() == 200 and program.text_at("races.13.stage") == "finished" {
+        expect fliers(result) == []
+      }
+    }
+  })
+}
+
 test "a loft enters at most 10 birds, even if it sends them all at once" {
   with_server(() => {
     ann = member_at("ann", 0, 0)
