@@ -28,6 +28,7 @@
 15. If I leave before a race's release I'm not in it, and if I leave afterward I am, however late
     it's flown.
 16. A bird that my plan shows as `released` flies.
+17. Unless the clock is set back, a race that anyone has seen as `finished` never changes.
 
 ## Other rules
 - `JOIN_CODE` holds the join code, which serves any number of members until the server is restarted
@@ -70,6 +71,9 @@
 - A plan that's overdue still has outlooks, which go by its own time. A bird that another plan of
   that very moment has just sent out is `not_ready` until its plan is `done`.
 - A `POST /plans` that repeats an `idempotency-key` gets the first reply, with the outlooks of then.
+- A race with no birds is `flying` for 30 seconds, whether or not anyone had entered or planned it.
+  For rule 17, it stays so while a save that began before its release hasn't ended, or a broken
+  disk has left one in doubt, even past a minute. A full disk doesn't hold it up.
 - A race is `flying` while an overdue plan may still put a bird in it, so it's never `finished` and
   then flown. If an earlier flight, also overdue, then keeps that bird at home, a rival who looked
   meanwhile can tell that somebody had a plan, though not who or what. Rule 12 allows for that.

@@ -117,7 +117,7 @@ curl -s --retry 5 --retry-connrefused 127.0.0.1:8080/join \
 Races are at 09:00 Belgian time on Sundays from December through March. A month's Sundays go in turn
 from Quiévrain (89 km), Momignies (113 km), Noyon (192 km), Melun (306 km) and Saint-Quentin
 (156 km). In each race, a loft that clocks a bird gets a point, and another for each loft that its
-best bird beat.
+best bird beat. A race with no birds is `flying` for half a minute, and then `finished`.
 
 ## The API
 
@@ -216,13 +216,14 @@ Only tested: that nothing else gives a member away. For that, a rival tries the 
 every route but the four for accounts. The replies have to be the same on two servers that differ
 only in the member's birds, training, entries and plans.
 
-**Results (5, 15).** Checked on every change: a release's site and time never change, it isn't flown
-early, and no bird is still booked for it afterward. A result and its tracks never change, though a
-member who leaves takes their training flights with them.
+**Results (5, 15, 17).** Checked on every change: a release's site and time never change, it isn't
+flown early, and no bird is still booked for it afterward. A result and its tracks never change,
+though a member who leaves takes their training flights with them.
 
 Only tested: that a release is flown when it's due, and that entries and results survive crashes,
 power failures and a clock that's set back. So is that a member who leaves before a release is out
-of the race, and one who leaves afterward is in it, however late it's flown.
+of the race, and one who leaves afterward is in it, however late it's flown. So is that a race that
+has been shown as `finished` never changes, however slow the disk is, unless the clock is set back.
 
 **Endings (6).** Proved: what's shown of a bird that's away, a report, a track, and what a race adds
 to the league are the same however the flights that are still in the air will end.

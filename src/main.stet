@@ -11,6 +11,7 @@ import server/members
 import server/saved_state
 import server/saved_state_disk
 import ./admission
+import ./closing
 import ./routes/accounts
 import ./routes/birds
 import ./routes/landmarks
@@ -60,7 +61,8 @@ pub fn main() {
   // Check the settings first, since opening the data may upgrade it, and that can't be undone.
   http_config.validate(host)
   with settings.Given = settings.give(who_may_join),
-      saved_state.Store = saved_state_disk.open(database) {
+      saved_state.Store = saved_state_disk.open(database),
+      closing.Closed = closing.Mark(Clock.now()) {
     started = Clock.now()
 
     // Up to four cores serve requests. They share what's provided above, and each has its own

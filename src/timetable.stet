@@ -6,6 +6,7 @@ import server/rules
 import server/saved_state { Operator, Tx }
 import server/store
 import ./basketing
+import ./closing
 import ./liberation
 import ./plan { race_turn }
 import ./state { State, database }
@@ -56,8 +57,12 @@ pub fn add_job(edit router: http.Router<Text>) {
 fn do_or_await_next(operator: Operator) {
   next = store.read_state(database.state(), state => next_event(state))
 
+  // This goes before a race's plans and flight, or it would show by its delay that there were some.
+  now = Clock.now()
+  if closing.is_due(now) { return closing.move_mark(now) }
+
   // A change's time is in whole milliseconds.
-  time_left = if next is some(event) { event.at.round_up(1ms) - Clock.now() } else { forever }
+  time_left = if next is some(event) { event.at.round_up(1ms) - now } else { forever }
   if time_left > 0s {
     news = database.watch(state => next_event(state) != next)
     _ = news.key.wait_until(min(time_left, clock_check), () => news.is_due())

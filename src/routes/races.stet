@@ -6,12 +6,17 @@ import server/http { Created, Reply, Request, Response, SignedIn }
 import server/verbs { Verbs }
 import /src/bird { Booking }
 import /src/calendar { Fixture, Season }
+import /src/closing { Closed }
 import /src/release { Release, max_entries_per_loft }
 import /src/state { State, database }
 import /src/timetable
 import ./booking
 import ./reports { Report, Stage, Summary }
 import ./tracks { TrackView }
+
+// A race with no birds is `flying` for this long, so that a rival can't tell from when it ends
+// whether anything was being saved at its release.
+const empty_race_time = 30s
 
 pub fn add_routes(edit router: http.Router<Text>) {
   router.read("GET /races", list)
@@ -36,39 +41,45 @@ data Wanted is http.Query { season: Season? = none }
 data Program is Json { season: Season, races: List<Summary> }
 
 fn list(_: SignedIn<Text>, request: Request, wanted: Wanted) -> Program {
-  now = Clock.now()
+  (now, closed) = (Clock.now(), Closed.get())
   season = wanted.season else calendar.season_at(now)
   database.read(request, state => {
     races = calendar.fixtures_of(season).map(fixture => {
       race = race_of(state, fixture)
       summary = reports.summary(state, fixture.id(), race, now)
-      Summary { ..summary, stage: stage_with_plans(state, race, summary.stage) }
+      Summary { ..summary, stage: stage_of(state, race, summary.stage, now, closed) }
     })
 
     Program { season, races }
   })
 }
 
-fn report(state: State, viewer: Str, fixture: Fixture, now: Moment) -> Report {
+fn report(state: State, viewer: Str, fixture: Fixture, now: Moment, closed: Moment) -> Report {
   race = race_of(state, fixture)
   shown = reports.report(state, viewer, fixture.id(), race, now)
-  Report { ..shown, stage: stage_with_plans(state, race, shown.stage) }
+  Report { ..shown, stage: stage_of(state, race, shown.stage, now, closed) }
 }
 
-// A race that has no birds at its time isn't over while a plan may still put some in it.
-fn stage_with_plans(state: State, race: Release, stage: Stage) -> Stage {
-  is_empty = stage is :finished and race.outcome is none
-  if is_empty and timetable.may_fill_race(state, race.at) { :flying } else { stage }
+// A race that has no birds at its time isn't over while a plan, or a request that's being saved,
+// may still put some in it. `closed` has to be read before the state is.
+fn stage_of(state: State, race: Release, stage: Stage, now: Moment, closed: Moment) -> Stage {
+  has_birds = race.outcome is some(outcome) and not outcome.flights.is_empty()
+  if stage is not :finished or has_birds { return stage }
+
+  is_over = race.at + empty_race_time <= now
+    and race.at <= closed
+    and not timetable.may_fill_race(state, race.at)
+  if is_over { :finished } else { :flying }
 }
 
 fn show_next(caller: SignedIn<Text>, request: Request) -> Report {
-  now = Clock.now()
-  database.read(request, state => report(state, caller.id, calendar.next_fixture(now), now))
+  (now, closed) = (Clock.now(), Closed.get())
+  database.read(request, state => report(state, caller.id, calendar.next_fixture(now), now, closed))
 }
 
 fn show(caller: SignedIn<Text>, request: Request, day: Date) -> Report {
-  (fixture, now) = (fixture_on(day), Clock.now())
-  database.read(request, state => report(state, caller.id, fixture, now))
+  (fixture, now, closed) = (fixture_on(day), Clock.now(), Closed.get())
+  database.read(request, state => report(state, caller.id, fixture, now, closed))
 }
 
 fn show_track(caller: SignedIn<Text>, request: Request, day: Date, bird: Str) -> TrackView {
@@ -98,7 +109,7 @@ fn add_entry(caller: SignedIn<Text>, request: Request, day: Date, new: NewEntry)
     }
 
     if not state.releases.has(id) { state.releases.insert(id, race) }
-    Created(report(state, tx.user_id, fixture, tx.now)).respond()
+    Created(reports.report(state, tx.user_id, id, race, tx.now)).respond()
   })
 }
 

@@ -1,5 +1,5 @@
 import tasks
-import server/scenarios { day, hour, minute, move_clock, set_disk_fault, wait }
+import server/scenarios { day, hour, minute, move_clock, set_disk_fault, start, wait }
 import /src/scenes {
   add_bird, enter, first_race, first_release, fliers, member_at, plan_race, second_race, set_clock,
   status_of, train, wait_for_first_race, with_server,
@@ -180,6 +180,76 @@ test "a race that has been seen as finished never changes, however long a save t
         expect fliers(result) == []
       }
     }
+  })
+}
+
+type NoBird = nothing | withdrawn | withdrawn_late | plan_of_retired
+
+test "a race with no birds ends after half a minute, whatever was withdrawn, planned or held up" {
+  with_server(() => {
+    (ann, bob) = (member_at("ann", 3000, 4000), member_at("bob", 0, 0))
+    (a, why) = (add_bird(ann, "A"), each(NoBird.all))
+    if why is :withdrawn | :withdrawn_late { expect enter(ann, first_race, a).status() == 201 }
+    if why is :withdrawn {
+      expect ann.delete("{first_race}/entries/{a}").status() == 204
+    }
+
+    if why is :plan_of_retired {
+      expect plan_race(ann, [a]).status() == 201 and ann.delete("/birds/{a}").status() == 204
+    }
+
+    set_disk_fault(:slow(200ms), optional: true)
+    set_clock(first_release - 3s)
+    wait(3s - 50ms)
+    if why is :withdrawn_late {
+      expect ann.delete("{first_race}/entries/{a}").status() == 204
+    }
+
+    if each(false, true) { set_disk_fault(:full, optional: true) }
+    for (after, stage) in [
+      (1s, "flying"),
+      (29_900ms, "flying"),
+      (30_010ms, "finished"),
+      (61s, "finished"),
+    ] {
+      wait(first_release + after - Clock.now())
+      race = bob.get(first_race)
+      expect race.text_at("stage") == stage and fliers(race) == [] and not race.contains("wind")
+      expect bob.get("/races").text_at("races.13.stage") == stage
+    }
+
+    set_disk_fault(:ok)
+    start([])
+    expect bob.get(first_race).text_at("stage") == "finished"
+  })
+}
+
+test "a race with no birds ends though a full disk has held the timetable up for days" {
+  with_server(() => {
+    (ann, bob) = (member_at("ann", 3000, 4000), member_at("bob", 0, 0))
+    expect train(ann, [add_bird(ann, "A")], "zaventem", "2027-03-02T10:00:00Z").status() == 201
+    set_disk_fault(:full)
+    wait_for_first_race()
+    wait(30s)
+    expect bob.get(first_race).text_at("stage") == "finished"
+  })
+}
+
+test "an entry whose save failed doesn't turn up after a restart in a race that had finished" {
+  with_server(() => {
+    (ann, bob) = (member_at("ann", 3000, 4000), member_at("bob", 0, 0))
+    a = add_bird(ann, "A")
+    set_clock(first_release - 3s)
+    wait(3s - each(3ms, 50ms))
+    set_disk_fault(each(scenarios.DiskFault.error, scenarios.DiskFault.full))
+    expect enter(ann, first_race, a).status() >= 500
+    wait(61s)
+    seen = bob.get(first_race)
+
+    scenarios.kill()
+    set_disk_fault(:ok)
+    start([])
+    if seen.text_at("stage") == "finished" { expect bob.get(first_race).body == seen.body }
   })
 }
 
