@@ -1,10 +1,7 @@
 # Notes
 
 ## Open questions about the spec
-- **Should a bird that's away ever have an outlook other than `unsure`?** When its rest will be over
-  depends on how its flight ends, which rules 6 and 12 keep secret. So it's `unsure` until it's
-  home, for a plan at any time, as it was while it was booked for that flight. Every rest takes at
-  least 6 hours, so a plan that's sooner than that could safely say `not_ready`.
+None.
 
 ## What must always hold
 1. My bird is ranked by its distance divided by its time, exactly. A nearer loft gains nothing by
@@ -68,6 +65,7 @@
   the order listed. A listed bird that was entered by hand is `released`.
 - Among plans for one moment, the race's comes first, and then training plans in the order that
   they were made. A bird that goes in one is away for the next.
+- A bird that's away is `unsure` until it's home, for a plan at any time.
 - A plan that's overdue still has outlooks, which go by its own time. A bird that another plan of
   that very moment has just sent out is `not_ready` until its plan is `done`.
 - A `POST /plans` that repeats an `idempotency-key` gets the first reply, with the outlooks of then.
