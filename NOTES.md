@@ -78,8 +78,7 @@ None.
 - From a plan's time until its birds have been released, its owner's requests to book, withdraw or
   retire a bird, or to leave, wait for it. After 10 seconds they get 503 `catching_up`.
 - From a race's release until it's flown, leaving waits in the same way if the member has a bird in
-  it. A request to leave that's under way at the release may go either way. Its password is checked
-  before it waits.
+  it. A request to leave that's under way at the release may go either way.
 - Once a plan shows a bird as `released`, withdrawing it or cancelling its flight gets 409
   `released`, whatever the clock says. If the clock is set back before the bird is flown, it flies
   when its time comes round again, and until then its owner's leaving waits and gets 503.

@@ -72,6 +72,23 @@ test "while a full disk holds a race up, a member who's in it can't leave" {
   })
 }
 
+test "a leaver is refused after 10 seconds even if the disk is stuck or broken" {
+  with_server(() => {
+    (_, cas) = club_before_the_race(each(WayIn.all), trainings: 0)
+    set_disk_fault(each(scenarios.DiskFault.slow(40s), scenarios.DiskFault.error))
+    set_clock(first_release)
+    wait(2s)
+
+    // A sync holds up one of the four cores, so this asks on each.
+    asked = Clock.monotonic()
+    in_time = tasks.map_index(4, _ => {
+      leave(cas, "cas").contains("catching_up") and 10s <= Clock.monotonic() - asked < 11s
+    })
+
+    expect in_time.count(it => it) >= 3
+  })
+}
+
 type WayIn = by_hand | by_plan | both
 
 // Bob enters B by hand, and has some training flights to be done before the race.

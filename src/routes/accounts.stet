@@ -56,12 +56,15 @@ fn log_out(caller: SignedIn<Text>, request: Request) -> Response {
 
 // Ten minutes after logging in, a member has to send their password to do this.
 fn leave(caller: SignedIn<Text>, request: Request) -> Response {
-  asked = Clock.now()  // This still counts if the clock is set back while they wait.
-  members.confirm_caller(request, caller, account.password_if_sent(request), database, grace: 600s)
+  password = account.password_if_sent(request)
+  booking.wait_to_leave(caller.id)
+  members.confirm_caller(request, caller, password, database, grace: 600s)
+
+  // A plan may have released a bird while the password was checked.
   booking.write_when(
     request,
     caller,
-    (state, tx) => not timetable.holds_leaver(state, tx.user_id, max(asked, tx.now)),
+    (state, tx) => not timetable.holds_leaver(state, tx.user_id, tx.now),
     (_, tx) => {
       tx.allow_when_full()
       members.remove_account(edit tx, copy tx.user_id, members.as_self(), database)

@@ -47,6 +47,15 @@ pub fn write_when(
   }
 }
 
+// Waits until the member's birds that are due to fly by now have been flown. It only reads, so it
+// gives up in time even if the disk is stuck.
+pub fn wait_to_leave(owner: Str) {
+  now = Clock.now()
+  if not timetable.wait_for(patience, state => not timetable.holds_leaver(state, owner, now)) {
+    fail catching_up()
+  }
+}
+
 fn catching_up() -> error.Error {
   error.unavailable("a plan or a race is overdue", code: "catching_up")
 }
