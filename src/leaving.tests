@@ -1,10 +1,18 @@
 // Tests of leaving the club around the time of a race.
 import tasks
-import server/scenarios { TestClient, move_clock, power_loss, set_disk_fault, start, wait }
+import server/saved_state
+import server/saved_state_disk
+import server/scenarios {
+  TestClient, kill, move_clock, power_loss, run_command, set_disk_fault, start, wait,
+}
+import server/store
+import ./main
 import ./scenes {
   add_bird, enter, first_race, first_release, fliers, leave, member_at, moment, plan_race,
-  plan_training, set_clock, train, wait_until, with_server,
+  found_loft, path_of, plan_training, second_race, set_clock, sign_up, train, wait_until,
+  with_server,
 }
+import ./state { database }
 
 with scenarios
 
@@ -218,5 +226,69 @@ test "whoever has left before the release is in neither the race nor its points"
     wait(10s)
     expect fliers(bob.get(first_race)) == ["B"] and league(bob).0 == ["Loft of bob"]
     expect bob.get("/lofts").int_at("lofts.size") == 1
+  })
+}
+
+test "a leaver's loft keeps its own row in the league when another takes its name" {
+  with_server(() => {
+    (bob, cas) = (sign_up("bob"), sign_up("cas"))
+    expect found_loft(cas, "De Toren", 3000, 4000).status() == 201
+    expect enter(cas, first_race, add_bird(cas, "C")).status() == 201
+    wait_until("2027-03-08T09:00:00Z")
+    expect leave(cas, "cas").status() == 204
+
+    wait(1m)
+    expect found_loft(bob, "De Toren", 0, 0).status() == 201
+    expect enter(bob, second_race, add_bird(bob, "B")).status() == 201
+    wait_until("2027-03-15T09:00:00Z")
+    row = `{"place":1,"loft":"De Toren","points":1,"races":1,"wins":1}`
+    expect bob.get("/standings").json_at("standings") == "[{row},{row}]"
+  })
+}
+
+// A program that prints the path of each plan in a stopped server's data.
+fn print_stored_plans(_program: Str) -> u8 {
+  {
+    with saved_state.Store = saved_state_disk.open_in(database, "data") {
+      for (_, id) in store.read_state(database.state(), state => state.plans.all().keys()) {
+        Console.print("/plans/{id}")
+      }
+
+      database.close()
+    }
+  } catch _ {
+    return 1
+  }
+
+  0
+}
+
+fn stored_plans() -> List<Text> {
+  kill()
+  run = run_command("", program: "stored_plans")
+  expect run.exit_code == 0
+  start([])
+  run.stdout.lines().map(line => copy line)
+}
+
+test "all of a leaver's plans are deleted, even if that takes several batches" {
+  set_time_limit(5m)
+  scenarios.run(main.main, other_programs: print_stored_plans, () => {
+    (ann, bob) = (member_at("ann", 3000, 4000), member_at("bob", 0, 0))
+
+    // Each bird is retired before its plans' time, so they make no training flight.
+    for _ in 0..30 {
+      (a, at) = (add_bird(ann, "A"), "{Clock.now() + 1h}")
+      _ = tasks.map_index(40, _ => path_of(plan_training(ann, [a], at)))
+      expect ann.delete("/birds/{a}").status() == 204
+      move_clock(10h)
+    }
+
+    bobs = path_of(plan_race(bob, [add_bird(bob, "B")], "2027-03-21"))
+    expect ann.get("/trainings").int_at("trainings.size") == 0 and stored_plans().size == 1201
+
+    expect leave(ann, "ann").status() == 204
+    wait(1m)
+    expect stored_plans() == [bobs]
   })
 }

@@ -155,6 +155,27 @@ test "a bird that's away is unsure until it's home, for a plan at any time" {
   })
 }
 
+test "a bird is unsure wherever a plan is shown, even in its last seconds in the air" {
+  with_server(() => {
+    ann = member_at("ann", 3000, 4000)
+    a = add_bird(ann, "A")
+    expect train(ann, [a], "zaventem").status() == 201
+    plan = path_of(plan_training(ann, [a], "2027-03-01T12:00:00Z"))
+    expect status_of(ann, a) == "away"
+    loop {
+      made = plan_training(ann, [a], "2027-03-01T11:00:00Z")
+      expect ann.delete(path_of(made)).status() == 204
+      (by_id, listed) = (ann.get(plan), ann.get("/plans"))
+      if status_of(ann, a) != "away" { break }
+      expect outlooks(made) == "unsure" and outlooks(by_id) == "unsure"
+      expect listed.text_at("plans.0.birds.0.outlook") == "unsure"
+      wait(10s)
+    }
+
+    expect outlooks(ann.get(plan)) == "not_ready"
+  })
+}
+
 test "a plan that's overdue goes by its own time, and still comes before later plans" {
   with_server(() => {
     ann = member_at("ann", 3000, 4000)

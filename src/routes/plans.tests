@@ -1,7 +1,7 @@
 import tasks
 import server/scenarios { TestClient, move_clock, start, wait }
 import /src/scenes {
-  add_bird, enter, first_race, fliers, member_at, moment, outcomes, path_of, plan_race,
+  add_bird, enter, first_race, fliers, member_at, moment, outcomes, outlooks, path_of, plan_race,
   plan_training, set_clock, sign_up, status_of, train, wait_for_first_race, with_server,
 }
 
@@ -57,6 +57,33 @@ test "a plan that makes no sense is refused" {
     expect plan_race(bob, [add_bird(bob, "B"), a]).status() == 404
     expect refusal(plan_race(sign_up("cas"), [a])) == (409, "no_loft")
     for member in [ann, bob] { expect member.get("/plans").int_at("plans.size") == 0 }
+  })
+}
+
+test "a plan that's wrong in several ways is refused for the first" {
+  with_server(() => {
+    (ann, bob, cas) = (member_at("ann", 3000, 4000), member_at("bob", 0, 0), sign_up("cas"))
+    (a, b) = (add_bird(ann, "A"), add_bird(bob, "B"))
+    expect plan_race(cas, [b], "2027-02-27").status() == 404
+    expect refusal(plan_race(cas, [b], "2027-02-28")) == (400, "in_the_past")
+    expect refusal(plan_training(ann, [b], tuesday, "duffel")) == (400, "too_close")
+    expect plan_race(ann, [a]).status() == 201
+    expect plan_race(ann, [b]).status() == 404
+  })
+}
+
+test "a plan that's repeated under its idempotency key gets the first reply" {
+  with_server(() => {
+    ann = member_at("ann", 3000, 4000)
+    (a, with_key) = (add_bird(ann, "A"), ann.with_header("idempotency-key", "tuesday"))
+    first = plan_training(with_key, [a], tuesday)
+    expect outlooks(first) == "ready" and ann.delete("/birds/{a}").status() == 204
+
+    again = plan_training(with_key, [a], tuesday)
+    expect again.status() == 201 and again.body == first.body
+    plans = ann.get("/plans")
+    expect plans.int_at("plans.size") == 1
+    expect plans.text_at("plans.0.birds.0.outlook") == "not_ready"
   })
 }
 
