@@ -1,14 +1,11 @@
 // What plans do, in the real server.
 import server/scenarios { TestClient, kill, start, wait }
 import ./scenes {
-  add_bird, enter, first_race, fliers, flight_of, member_at, outcomes, path_of, plan_race,
-  plan_training, status_of, train, wait_until, with_server,
+  add_bird, enter, first_race, first_release, fliers, flight_of, member_at, outcomes, path_of,
+  plan_race, plan_training, status_of, sunday_evening, train, tuesday, wait_until, with_server,
 }
 
 with scenarios
-
-const sunday_morning = "2027-03-07T08:00:00Z"
-const sunday_evening = "2027-03-07T20:00:00Z"
 
 test "one visit trains a bird twice and then races it" {
   with_server(() => {
@@ -73,7 +70,7 @@ test "a bird that's away can be planned for, and a booking by hand or a retireme
     wait(1m)
     expect enter(ann, first_race, a).text_at("error") == "bird_away"
     expect plan_race(ann, [a]).status() == 201 and enter(ann, first_race, b).status() == 201
-    plan = path_of(plan_training(ann, [b, c, d], "2027-03-02T10:00:00Z"))
+    plan = path_of(plan_training(ann, [b, c, d], tuesday))
     expect ann.delete("/birds/{c}").status() == 204
 
     wait_until(sunday_evening)
@@ -103,7 +100,7 @@ test "a training plan's birds fly together, even all 20" {
   with_server(() => {
     ann = member_at("ann", 3000, 4000)
     birds = List.filled_by(20, i => add_bird(ann, "{i}"))
-    plan = path_of(plan_training(ann, birds, sunday_morning))
+    plan = path_of(plan_training(ann, birds, "{first_release}"))
     wait_until(sunday_evening)
     expect fliers(flight_of(ann, plan)).size == 20 and fliers(ann.get(first_race)) == []
   })
@@ -113,8 +110,8 @@ test "at one moment the race's plan comes first, and then training plans as they
   with_server(() => {
     ann = member_at("ann", 3000, 4000)
     (a, b, c) = (add_bird(ann, "A"), add_bird(ann, "B"), add_bird(ann, "C"))
-    first = path_of(plan_training(ann, [a, b], sunday_morning))
-    second = path_of(plan_training(ann, [b, c], sunday_morning))
+    first = path_of(plan_training(ann, [a, b], "{first_release}"))
+    second = path_of(plan_training(ann, [b, c], "{first_release}"))
     expect plan_race(ann, [a]).status() == 201
 
     wait_until(sunday_evening)
@@ -128,9 +125,9 @@ test "a bird that's booked by hand for another flight at a plan's very moment is
   with_server(() => {
     ann = member_at("ann", 3000, 4000)
     (a, b) = (add_bird(ann, "A"), add_bird(ann, "B"))
-    plans = [plan_training(ann, [a, b], sunday_morning), plan_race(ann, [a, b])].map(path_of)
+    plans = [plan_training(ann, [a, b], "{first_release}"), plan_race(ann, [a, b])].map(path_of)
     expect enter(ann, first_race, a).status() == 201
-    expect train(ann, [b], "halle", sunday_morning).status() == 201
+    expect train(ann, [b], "halle", "{first_release}").status() == 201
 
     wait_until(sunday_evening)
     expect plans.map(plan => outcomes(ann, plan)) == ["away away", "released away"]
@@ -209,7 +206,7 @@ test "plans for one moment do what a plain model does, whether the server is up 
     plans = List.filled_by(3, i => {
       team = drawn[i].numbers().map(n => birds[n])
       path_of(
-        if i == race { plan_race(ann, team) } else { plan_training(ann, team, sunday_morning) }
+        if i == race { plan_race(ann, team) } else { plan_training(ann, team, "{first_release}") }
       )
     })
 

@@ -8,15 +8,13 @@ import server/scenarios {
 import server/store
 import ./main
 import ./scenes {
-  add_bird, enter, first_race, first_release, fliers, leave, member_at, moment, plan_race,
-  found_loft, path_of, plan_training, second_race, set_clock, sign_up, train, wait_until,
+  add_bird, enter, first_race, first_release, fliers, found_loft, leave, member_at, moment, path_of,
+  plan_race, plan_training, second_race, set_clock, sign_up, sunday_evening, train, wait_until,
   with_server,
 }
 import ./state { database }
 
 with scenarios
-
-const sunday_evening = "2027-03-07T20:00:00Z"
 
 fn bob_and_cas_enter() -> (TestClient, TestClient) {
   (bob, cas) = (member_at("bob", 0, 0), member_at("cas", 3000, 4000))

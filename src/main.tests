@@ -4,8 +4,9 @@ import server/access_test { Customer }
 import server/request_search
 import server/scenarios { day, hour, move_clock, power_loss, start, wait }
 import ./scenes {
-  add_bird, enter, first_race, fliers, flight_of, log_in, member_at, outcomes, path_of, plan_race,
-  plan_training, second_race, sign_up, status_of, train, wait_for_first_race, with_server,
+  add_bird, enter, first_race, first_release, fliers, flight_of, log_in, member_at, outcomes,
+  path_of, plan_race, plan_training, second_race, sign_up, status_of, train, wait_for_first_race,
+  with_server,
 }
 
 with scenarios
@@ -116,7 +117,7 @@ test "whatever fails, an acknowledged entry flies, and the result never changes"
   with_server(() => {
     members = [member_at("ann", 0, 0), member_at("bo", 9000, 9000)]
     birds = members.map(member => add_bird(member, "Blauwe"))
-    wait_for_first_race(early_by: 20s)
+    wait_for_first_race(offset: -19s)
     replies = simulate(() => {
       sent = tasks.map_index(2, i => enter(members[i], first_race, birds[i]))
       wait(30s)
@@ -145,9 +146,9 @@ test "whatever fails, each plan is carried out once, with the birds that were re
   with_server(() => {
     (ann, bo) = (member_at("ann", 0, 0), member_at("bo", 9000, 9000))
     (a, b, c) = (add_bird(ann, "A"), add_bird(ann, "B"), add_bird(bo, "C"))
-    training = path_of(plan_training(ann, [a, b], "2027-03-07T08:00:00Z"))
+    training = path_of(plan_training(ann, [a, b], "{first_release}"))
     (anns, bos) = (path_of(plan_race(ann, [a])), path_of(plan_race(bo, [c])))
-    wait_for_first_race(early_by: 2s)
+    wait_for_first_race(offset: -1s)
     if each(true, false) {
       simulate(() => wait(2s))
     } else {

@@ -3,15 +3,12 @@ import json { Json }
 import tasks
 import server/scenarios { TestClient, set_disk_fault, wait }
 import ./scenes {
-  add_bird, enter, first_race, member_at, moment, outcomes, outlooks, path_of, plan_race,
-  plan_training, status_of, train, wait_until, with_server,
+  add_bird, enter, first_race, first_release, member_at, moment, outcomes, outlooks, path_of,
+  plan_race, plan_training, status_of, sunday_evening, train, tuesday, wait_until, with_server,
 }
 
 with scenarios
 
-const tuesday = "2027-03-02T10:00:00Z"
-const sunday_morning = "2027-03-07T08:00:00Z"
-const sunday_evening = "2027-03-07T20:00:00Z"
 const next_wednesday = "2027-03-10T10:00:00Z"
 
 fn shown(member: TestClient, plan_paths: [Text]) -> List<Text> {
@@ -74,7 +71,7 @@ test "a bird that's entered by hand is ready for that race alone, until it's wit
     expect enter(ann, first_race, a).status() == 201
     made = [
       plan_training(ann, [a], tuesday),
-      plan_training(ann, [a], sunday_morning),
+      plan_training(ann, [a], "{first_release}"),
       plan_race(ann, [a]),
       plan_training(ann, [a], next_wednesday),
     ]
@@ -92,8 +89,8 @@ test "at one moment the race's plan is the earliest, whichever plans are on the 
     ann = member_at("ann", 3000, 4000)
     (a, b, c) = (add_bird(ann, "A"), add_bird(ann, "B"), add_bird(ann, "C"))
     plans = [
-      path_of(plan_training(ann, [a, b], sunday_morning)),
-      path_of(plan_training(ann, [b, c], sunday_morning)),
+      path_of(plan_training(ann, [a, b], "{first_release}")),
+      path_of(plan_training(ann, [b, c], "{first_release}")),
       path_of(plan_race(ann, [a])),
     ]
 
@@ -224,7 +221,7 @@ const drawn_times: List<Text> = [
   "2027-03-06T10:00:00Z",
   "2027-03-07T04:00:00Z",
   "2027-03-07T07:55:00Z",
-  sunday_morning,
+  "{first_release}",
   "2027-03-08T10:00:00Z",
   "2027-03-12T10:00:00Z",
 ]

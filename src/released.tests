@@ -4,7 +4,7 @@ import tasks
 import server/scenarios { TestClient, move_clock, set_disk_fault, start, wait }
 import ./scenes {
   add_bird, enter, first_race, first_release, fliers, flight_of, leave, member_at, outcomes,
-  path_of, plan_race, plan_training, set_clock, train, with_server,
+  path_of, plan_race, plan_training, set_clock, train, wait_for_first_race, with_server,
 }
 
 with scenarios
@@ -22,7 +22,7 @@ fn slow_down() {
 
 // 100 ms after the release, a plan of that time is still being saved. 5 s after, it has been flown.
 fn set_clock_back(after: Duration) {
-  wait(first_release + after - Clock.now())
+  wait_for_first_race(offset: after)
   move_clock(-5m)
 }
 

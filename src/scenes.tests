@@ -5,6 +5,14 @@ import time
 import server/scenarios { Reply, TestClient, anonymous, as_user, move_clock, wait }
 import ./main
 
+pub const first_race = "/races/2027-03-07"
+pub const second_race = "/races/2027-03-14"
+
+// Times in the first week. The first race is released on Sunday morning, and is over by evening.
+pub const tuesday = "2027-03-02T10:00:00Z"
+pub const first_release = moment("2027-03-07T08:00:00Z")
+pub const sunday_evening = "2027-03-07T20:00:00Z"
+
 pub fn with_server(scene: fn()) { scenarios.run(main.main, scene) }
 
 pub fn sign_up(name: Str) -> TestClient { send_password("/join", name) }
@@ -47,9 +55,6 @@ pub fn train(member: TestClient, birds: List<Text>, site: Str, release_at: Str? 
 
 data TrainingPlan is json.Json { birds: List<Text>, site: Text, release_at: Text? }
 
-pub const first_race = "/races/2027-03-07"
-pub const second_race = "/races/2027-03-14"
-
 pub fn enter(member: TestClient, race: Str, bird: Str) -> Reply {
   member.post("{race}/entries", json.object().put("bird", bird).finish())
 }
@@ -79,13 +84,8 @@ pub fn wait_until(text: Str) { wait(moment(text) - Clock.now()) }
 // The clock moves by whole milliseconds, so this can end up to one late.
 pub fn set_clock(to: Moment) { move_clock(to - Clock.now().round_down(1ms)) }
 
-pub const first_release = moment("2027-03-07T08:00:00Z")
-
-// Waits until a second after the first race's release, or that much earlier.
-pub fn wait_for_first_race(early_by: Duration = 0s) {
-  release = time.parse("2027-03-07T08:00:01Z") else panic("it's a time")
-  wait(release - early_by - Clock.now())
-}
+// Waits until this long after the first race's release, or before it if the offset is negative.
+pub fn wait_for_first_race(offset: Duration = 1s) { wait(first_release + offset - Clock.now()) }
 
 // Returns what became of each of a plan's birds, as in "released away".
 pub fn outcomes(member: TestClient, plan_path: Str) -> Text {

@@ -13,8 +13,8 @@ import server/scenarios {
 import ./destiny
 import ./main
 import ./scenes {
-  add_bird, enter, first_race, fliers, member_at, outcomes, path_of, plan_race, plan_training,
-  second_race, train, wait_for_first_race,
+  add_bird, enter, first_race, first_release, fliers, member_at, outcomes, path_of, plan_race,
+  plan_training, second_race, train, wait_for_first_race,
 }
 
 with scenarios
@@ -203,7 +203,7 @@ fn race_that_plans_leave_empty(is_planned: Bool, plan_ids: [Text]) -> World {
 
   wait(day)
   expect cas.call("DELETE", "/me", `{"password":"cas password"}`).status() == 204
-  wait_for_first_race(early_by: minute)
+  wait_for_first_race(offset: -59s)
   world.told = ask(bo, ["GET"], world.others + race_days, "")
 
   // He looks again while the race's plan is overdue, and tries everything once it's done.
@@ -237,7 +237,7 @@ fn during_flights(since_release: Duration, has_other_future: Bool) -> World {
   wait(4 * day)
   expect enter(ann, first_race, birds[0]).status() == 201
   expect enter(bo, first_race, birds[1]).status() == 201
-  training = train(ann, [birds[2]], "noyon", "2027-03-07T08:00:00Z").text_at("id")
+  training = train(ann, [birds[2]], "noyon", "{first_release}").text_at("id")
 
   // One plan falls due while her birds are out, and the other once they may or may not have rested.
   plans = ["2027-03-07T08:05:00Z", "2027-03-13T08:00:00Z"].map(at => {

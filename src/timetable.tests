@@ -4,11 +4,10 @@ import ./plan { Pick, Plan }
 import ./release { Release }
 import ./scenes {
   add_bird, enter, first_race, fliers, flight_of, leave, member_at, moment, outcomes, path_of,
-  plan_race, plan_training, status_of, train, wait_until, with_server,
+  plan_race, plan_training, status_of, sunday_evening, train, tuesday, wait_until, with_server,
 }
 
 const monday = Moment.epoch() + 1000h
-const tuesday = "2027-03-02T10:00:00Z"
 
 test "things are done in order of time, and at one moment race plans, training plans and flights" {
   var state = State {}
@@ -77,8 +76,6 @@ test "a release is flown when the clock is set past its time" with scenarios {
     expect status_of(ann, blue) == "resting"
   })
 }
-
-const sunday_evening = "2027-03-07T20:00:00Z"
 
 test "what fell due while the server was down is done in order, as of its own time" with scenarios {
   with_server(() => {

@@ -2,7 +2,7 @@ import tasks
 import server/scenarios { day, hour, minute, move_clock, set_disk_fault, start, wait }
 import /src/scenes {
   add_bird, enter, first_race, first_release, fliers, member_at, plan_race, second_race, set_clock,
-  status_of, train, wait_for_first_race, with_server,
+  status_of, train, tuesday, wait_for_first_race, with_server,
 }
 
 with scenarios
@@ -86,7 +86,7 @@ test "a bird that's withdrawn as the race is released either flies or stays read
     (ann, bo) = (member_at("ann", 0, 0), member_at("bo", 5000, 0))
     (blue, red) = (add_bird(ann, "Blauwe"), add_bird(bo, "Rode"))
     expect enter(ann, first_race, blue).status() == 201
-    wait_for_first_race(early_by: 1s + each(0ms, 1ms, 3ms))
+    wait_for_first_race(offset: -each(0ms, 1ms, 3ms))
     statuses = simulate(only: [], () => tasks.map_index(2, i => {
       if i == 0 {
         ann.delete("{first_race}/entries/{blue}").status()
@@ -164,7 +164,7 @@ test "a race that has been seen as finished never changes, however long a save t
         :cancel_training => ann.delete("/trainings/{training}")
       },
       () => tasks.map([0ms, 3ms, 50ms, 2s, 31s, 45s, 61s, 90s], after => {
-        wait(first_release + after - Clock.now())
+        wait_for_first_race(offset: after)
         tasks.all(() => bob.get(first_race), () => bob.get("/races"))
       }),
     )
@@ -212,7 +212,7 @@ test "a race with no birds ends after half a minute, whatever was withdrawn, pla
       (30_010ms, "finished"),
       (61s, "finished"),
     ] {
-      wait(first_release + after - Clock.now())
+      wait_for_first_race(offset: after)
       race = bob.get(first_race)
       expect race.text_at("stage") == stage and fliers(race) == [] and not race.contains("wind")
       expect bob.get("/races").text_at("races.13.stage") == stage
@@ -227,7 +227,7 @@ test "a race with no birds ends after half a minute, whatever was withdrawn, pla
 test "a race with no birds ends though a full disk has held the timetable up for days" {
   with_server(() => {
     (ann, bob) = (member_at("ann", 3000, 4000), member_at("bob", 0, 0))
-    expect train(ann, [add_bird(ann, "A")], "zaventem", "2027-03-02T10:00:00Z").status() == 201
+    expect train(ann, [add_bird(ann, "A")], "zaventem", tuesday).status() == 201
     set_disk_fault(:full)
     wait_for_first_race()
     wait(30s)
@@ -287,7 +287,7 @@ test "members return to arrival times, tracks and a ranking by speed" {
     birds = List.filled_by(6, i => add_bird(if i < 3 { ann } else { bo }, "Bird {i}"))
     expect train(ann, copy birds[..3], "quievrain").status() == 201
     expect train(bo, copy birds[3..], "quievrain").status() == 201
-    wait_for_first_race(early_by: hour)
+    wait_for_first_race(offset: 1s - hour)
     for i, bird in birds {
       expect enter(if i < 3 { ann } else { bo }, first_race, bird).status() == 201
     }

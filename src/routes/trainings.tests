@@ -1,10 +1,8 @@
 import time
 import server/scenarios { day, hour, kill, minute, start, wait }
-import /src/scenes { add_bird, member_at, status_of, train, with_server }
+import /src/scenes { add_bird, member_at, status_of, train, tuesday, with_server }
 
 with scenarios
-
-const tuesday = "2027-03-02T10:00:00Z"
 
 test "a training flight teaches its birds the landmarks on the way, once they're home" {
   with_server(() => {
