@@ -2,7 +2,8 @@
 import server/scenarios { TestClient, kill, start, wait }
 import ./scenes {
   add_bird, enter, first_race, first_release, fliers, flight_of, member_at, outcomes, path_of,
-  plan_race, plan_training, status_of, sunday_evening, train, tuesday, wait_until, with_server,
+  plan_race, plan_training, refusal, status_of, sunday_evening, train, tuesday, wait_until,
+  with_server,
 }
 
 with scenarios
@@ -68,7 +69,7 @@ test "a bird that's away can be planned for, and a booking by hand or a retireme
     [a, b, c, d] = ["A", "B", "C", "D"].map(name => add_bird(ann, name)) else panic("it's four")
     expect train(ann, [a], "zaventem").status() == 201
     wait(1m)
-    expect enter(ann, first_race, a).text_at("error") == "bird_away"
+    expect refusal(enter(ann, first_race, a)) == (409, "bird_away")
     expect plan_race(ann, [a]).status() == 201 and enter(ann, first_race, b).status() == 201
     plan = path_of(plan_training(ann, [b, c, d], tuesday))
     expect ann.delete("/birds/{c}").status() == 204
@@ -143,7 +144,7 @@ test "setting the clock back doesn't reopen a plan, or have it carried out again
     done = ann.get(plan).body
 
     scenarios.move_clock(-2h)
-    expect ann.delete(plan).text_at("error") == "released"
+    expect refusal(ann.delete(plan)) == (409, "released")
     wait(48h)
     expect ann.get(plan).body == done and ann.get("/trainings").int_at("trainings.size") == 1
   })

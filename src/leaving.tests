@@ -9,8 +9,8 @@ import server/store
 import ./main
 import ./scenes {
   add_bird, enter, first_race, first_release, fliers, found_loft, leave, member_at, moment, path_of,
-  plan_race, plan_training, second_race, set_clock, sign_up, sunday_evening, train, wait_until,
-  with_server,
+  plan_race, plan_training, refusal, second_race, set_clock, sign_up, sunday_evening, train,
+  wait_until, with_server,
 }
 import ./state { database }
 
@@ -69,7 +69,7 @@ test "while a full disk holds a race up, a member who's in it can't leave" {
     )
 
     move_clock(set_back_by)
-    expect refused.status() == 503 and refused.text_at("error") == "catching_up"
+    expect refusal(refused) == (503, "catching_up")
     expect 10s <= Clock.monotonic() - asked < 11s
 
     set_disk_fault(:ok)

@@ -4,14 +4,10 @@ import tasks
 import server/scenarios { TestClient, move_clock, set_disk_fault, start, wait }
 import ./scenes {
   add_bird, enter, first_race, first_release, fliers, flight_of, leave, member_at, outcomes,
-  path_of, plan_race, plan_training, set_clock, train, wait_for_first_race, with_server,
+  path_of, plan_race, plan_training, refusal, set_clock, train, wait_for_first_race, with_server,
 }
 
 with scenarios
-
-fn is_refused(reply: scenarios.Reply) -> Bool {
-  reply.status() == 409 and reply.text_at("error") == "released"
-}
 
 // Turns the disk slow a second before the first race.
 fn slow_down() {
@@ -37,7 +33,7 @@ test "a bird that a plan has released can't be withdrawn once the clock is set b
     wait(2s)
     if each(false, true) { start([]) }
     expect outcomes(ann, plan) == "released"
-    expect is_refused(ann.delete("{first_race}/entries/{a}"))
+    expect refusal(ann.delete("{first_race}/entries/{a}")) == (409, "released")
 
     wait(5h)
     expect fliers(ann.get(first_race)) == ["A"]
@@ -64,7 +60,8 @@ test "a plan's training flight can't be canceled once the clock is set back" {
     wait(2s)
     if each(false, true) { start([]) }
     expect outcomes(ann, plan) == "released"
-    expect is_refused(ann.delete("/trainings/{ann.get(plan).text_at("training")}"))
+    expect refusal(ann.delete("/trainings/{ann.get(plan).text_at("training")}"))
+      == (409, "released")
 
     wait(5h)
     flight = flight_of(ann, plan)
@@ -81,7 +78,7 @@ test "leaving waits for a bird that a plan has released, even if the clock is se
     wait(2s)
     expect outcomes(ann, plan) == "released"
     refused = leave(ann, "ann")
-    expect refused.status() == 503 and refused.text_at("error") == "catching_up"
+    expect refusal(refused) == (503, "catching_up")
 
     set_clock(first_release)
     expect leave(ann, "ann").status() == 204 and fliers(bob.get(first_race)) == ["A"]
@@ -106,7 +103,7 @@ test "a request to leave waits for a bird that's released while it's under way" 
     )
 
     wait(5h)
-    expect fliers(bob.get(first_race)) == ["A"] and left.text_at("error") == "catching_up"
+    expect fliers(bob.get(first_race)) == ["A"] and refusal(left) == (503, "catching_up")
   })
 }
 

@@ -72,6 +72,9 @@ pub fn plan_race(member: TestClient, birds: List<Text>, day: Str = "2027-03-07")
   member.post("/plans", json.object().put("birds", birds).put("race", day).finish())
 }
 
+// A refusal's status and its code, as in (409, "bird_away").
+pub fn refusal(reply: Reply) -> (Int, Text) { (reply.status(), reply.text_at("error")) }
+
 // The path of a plan that has just been made.
 pub fn path_of(plan: Reply) -> Text {
   expect plan.status() == 201

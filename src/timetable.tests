@@ -4,7 +4,8 @@ import ./plan { Pick, Plan }
 import ./release { Release }
 import ./scenes {
   add_bird, enter, first_race, fliers, flight_of, leave, member_at, moment, outcomes, path_of,
-  plan_race, plan_training, status_of, sunday_evening, train, tuesday, wait_until, with_server,
+  plan_race, plan_training, refusal, status_of, sunday_evening, train, tuesday, wait_until,
+  with_server,
 }
 
 const monday = Moment.epoch() + 1000h
@@ -91,7 +92,7 @@ test "what fell due while the server was down is done in order, as of its own ti
     kill()
     wait_until(sunday_evening)
     start([])
-    expect train(ann, [a], "zaventem").text_at("error") == "bird_resting"
+    expect refusal(train(ann, [a], "zaventem")) == (409, "bird_resting")
     expect plans.map(plan => outcomes(ann, plan))
       == ["released", "away released", "resting released", "resting"]
     for i, name in ["A", "B", "C"] {
@@ -169,11 +170,11 @@ test "while a full disk holds a plan up, its owner can't change its birds" with 
     set_disk_fault(:full)
     wait(day + 3 * hour)
     refused = ann.with_timeout(1m).delete("/birds/{a}")
-    expect refused.status() == 503 and refused.text_at("error") == "catching_up"
+    expect refusal(refused) == (503, "catching_up")
     expect ann.delete(plan).status() == 409 and ann.get(plan).text_at("stage") == "waiting"
 
     set_disk_fault(:ok)
-    expect ann.delete("/birds/{a}").text_at("error") == "bird_resting"
+    expect refusal(ann.delete("/birds/{a}")) == (409, "bird_resting")
     expect outcomes(ann, plan) == "released"
   })
 }

@@ -6,7 +6,8 @@ import server/scenarios {
 }
 import /src/main
 import /src/scenes {
-  add_bird, enter, first_race, found_loft, member_at, status_of, wait_for_first_race, with_server,
+  add_bird, enter, first_race, found_loft, member_at, refusal, status_of, wait_for_first_race,
+  with_server,
 }
 
 with scenarios
@@ -14,6 +15,7 @@ with scenarios
 const password = "a long password"
 const first_code = "Mechelen-2027"
 const second_code = "twelve-chars"
+const wrong_code: (Int, Text) = (403, "wrong_code")
 
 fn with_code(code: Str, scene: fn()) {
   scenarios.run(main.main, settings: ["JOIN_CODE={code}"], scene)
@@ -30,10 +32,6 @@ fn try_log_in(name: Str) -> Reply {
 }
 
 fn has_token(reply: Reply) -> Bool { reply.status() == 200 and reply.text_at("token") != "" }
-
-fn is_wrong_code(reply: Reply) -> Bool {
-  reply.status() == 403 and reply.text_at("error") == "wrong_code"
-}
 
 // Keeps a scene's replies, so that they can be searched for the codes.
 fn kept(edit replies: List<Reply>, take reply: Reply) -> Reply {
@@ -56,16 +54,16 @@ test "a club sets a code and then changes it, and its members stay" {
     start(["JOIN_CODE={first_code}"])
     expect kept(edit replies, ann.get("/loft")).text_at("name") == "De Toren"
     expect has_token(kept(edit replies, try_log_in("ann")))
-    refusal = kept(edit replies, try_join("cas"))
-    expect is_wrong_code(refusal)
+    first_refused = kept(edit replies, try_join("cas"))
+    expect refusal(first_refused) == wrong_code
     for code in ["", "mechelen-2027", "Mechelen-202", "Mechelen-2027 "] {
       refused = kept(edit replies, try_join("cas", code))
-      expect is_wrong_code(refused) and refused.body == refusal.body
+      expect refusal(refused) == wrong_code and refused.body == first_refused.body
     }
 
     expect kept(edit replies, try_log_in("cas")).status() == 401
     as_ann = kept(edit replies, try_join("ann", "mechelen-2027"))
-    expect is_wrong_code(as_ann) and as_ann.body == refusal.body
+    expect refusal(as_ann) == wrong_code and as_ann.body == first_refused.body
 
     // With the code, joining is as it was.
     expect has_token(kept(edit replies, try_join("cas", first_code)))
@@ -73,13 +71,13 @@ test "a club sets a code and then changes it, and its members stay" {
     dirks = kept(edit replies, anonymous().post("/join", form, :form))
     expect has_token(dirks)
     taken = kept(edit replies, try_join("ann", first_code))
-    expect taken.status() == 409 and taken.text_at("error") == "taken"
+    expect refusal(taken) == (409, "taken")
     expect kept(edit replies, as_user("dirk").with_login(dirks).delete("/me")).status() == 204
 
     // The old code stops working, even for someone who has used it.
     start(["JOIN_CODE={second_code}"])
     expect has_token(kept(edit replies, try_log_in("cas")))
-    expect is_wrong_code(kept(edit replies, try_join("dirk", first_code)))
+    expect refusal(kept(edit replies, try_join("dirk", first_code))) == wrong_code
     expect has_token(kept(edit replies, try_join("dirk", second_code)))
 
     send_sigterm()
@@ -152,7 +150,7 @@ test "the code has to match exactly, in each kind of body" {
     for kind in 0..4 {
       for miss in near_misses {
         (content_type, body) = bodies("ann{kind}", miss)[kind]
-        expect is_wrong_code(send_body(content_type, body))
+        expect refusal(send_body(content_type, body)) == wrong_code
       }
 
       (content_type, body) = bodies("ann{kind}", code)[kind]
@@ -168,11 +166,11 @@ test "a code that isn't text is wrong, or is ignored if the club has none" {
     for i, value in ["null", "5", "true", `["Mechelen-2027"]`, "\{}", `"\u0000"`] {
       body = "\{\"name\":\"ann{i}\",\"password\":\"{password}\",\"code\":{value}}"
       reply = anonymous().post("/join", body)
-      expect if has_code { is_wrong_code(reply) } else { has_token(reply) }
+      expect if has_code { refusal(reply) == wrong_code } else { has_token(reply) }
     }
 
     reply = anonymous().post("/join", "name=bob&password=a+long+password&code=%ff", :form)
-    expect if has_code { is_wrong_code(reply) } else { has_token(reply) }
+    expect if has_code { refusal(reply) == wrong_code } else { has_token(reply) }
   })
 }
 
@@ -197,7 +195,10 @@ test "a request that's refused for another reason doesn't give the code away" {
 
 test "a stranger's tries don't keep a member out" {
   with_code(first_code, () => {
-    for i in 0..250 { expect is_wrong_code(try_join("ann", "guess-number-{i}")) }
+    for i in 0..250 {
+      expect refusal(try_join("ann", "guess-number-{i}")) == wrong_code
+    }
+
     expect has_token(try_join("ann", first_code))
   })
 }

@@ -1,5 +1,5 @@
 import server/scenarios
-import /src/scenes { add_bird, member_at, sign_up, with_server }
+import /src/scenes { add_bird, member_at, refusal, sign_up, with_server }
 
 with scenarios
 
@@ -20,7 +20,7 @@ test "a member invents birds, and retires one" {
 
 test "a bird needs a loft, a name and a real build" {
   with_server(() => {
-    expect sign_up("bo").post("/birds", `{"name":"Blauwe"}`).text_at("error") == "no_loft"
+    expect refusal(sign_up("bo").post("/birds", `{"name":"Blauwe"}`)) == (409, "no_loft")
 
     ann = member_at("ann", 0, 0)
     for body in [`{}`, `{"name":" "}`, `{"name":"Blauwe","build":"falcon"}`] {
@@ -33,6 +33,6 @@ test "a loft holds 20 birds" {
   with_server(() => {
     ann = member_at("ann", 0, 0)
     for i in 0..20 { _ = add_bird(ann, "Bird {i}") }
-    expect ann.post("/birds", `{"name":"One more"}`).text_at("error") == "loft_full"
+    expect refusal(ann.post("/birds", `{"name":"One more"}`)) == (409, "loft_full")
   })
 }

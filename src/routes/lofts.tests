@@ -1,7 +1,7 @@
 import json
 import tasks
 import server/scenarios { anonymous, kill, start }
-import /src/scenes { found_loft, member_at, sign_up, with_server }
+import /src/scenes { found_loft, member_at, refusal, sign_up, with_server }
 
 with scenarios
 
@@ -13,7 +13,7 @@ test "a member founds one loft, and it survives a crash" {
     kill()
     start([])
     expect ann.get("/loft").int_at("position.north") == -4000
-    expect found_loft(ann, "Another", 0, 0).text_at("error") == "has_loft"
+    expect refusal(found_loft(ann, "Another", 0, 0)) == (409, "has_loft")
   })
 }
 
@@ -44,7 +44,7 @@ test "the club has room for 200 lofts" {
       expect found_loft(sign_up("member{i}"), "Loft {i}", i, 0).status() == 201
     }
 
-    expect found_loft(sign_up("late"), "Late", 0, 0).text_at("error") == "club_full"
+    expect refusal(found_loft(sign_up("late"), "Late", 0, 0)) == (409, "club_full")
   })
 }
 

@@ -2,12 +2,11 @@ import tasks
 import server/scenarios { TestClient, move_clock, start, wait }
 import /src/scenes {
   add_bird, enter, first_race, fliers, member_at, moment, outcomes, outlooks, path_of, plan_race,
-  plan_training, set_clock, sign_up, status_of, train, tuesday, wait_for_first_race, with_server,
+  plan_training, refusal, set_clock, sign_up, status_of, train, tuesday, wait_for_first_race,
+  with_server,
 }
 
 with scenarios
-
-fn refusal(reply: scenarios.Reply) -> (Int, Text) { (reply.status(), reply.text_at("error")) }
 
 test "a plan shows its birds in the order given, and is no booking" {
   with_server(() => {

@@ -1,8 +1,8 @@
 import tasks
 import server/scenarios { day, hour, minute, move_clock, set_disk_fault, start, wait }
 import /src/scenes {
-  add_bird, enter, first_race, first_release, fliers, member_at, plan_race, second_race, set_clock,
-  status_of, train, tuesday, wait_for_first_race, with_server,
+  add_bird, enter, first_race, first_release, fliers, member_at, plan_race, refusal, second_race,
+  set_clock, status_of, train, tuesday, wait_for_first_race, with_server,
 }
 
 with scenarios
@@ -18,8 +18,8 @@ test "the program lists the winter's races, and only the next takes entries" {
     expect ann.get("/races/next").text_at("id") == "2027-03-07"
 
     blue = add_bird(ann, "Blauwe")
-    expect enter(ann, "/races/2027-02-28", blue).text_at("error") == "released"
-    expect enter(ann, second_race, blue).text_at("error") == "not_open"
+    expect refusal(enter(ann, "/races/2027-02-28", blue)) == (409, "released")
+    expect refusal(enter(ann, second_race, blue)) == (409, "not_open")
     expect enter(ann, "/races/2027-03-06", blue).status() == 404
     expect enter(ann, first_race, blue).status() == 201
   })
@@ -40,8 +40,8 @@ test "entries are secret until the release, and can be withdrawn until then" {
       and status_of(ann, red) == "ready"
 
     wait_for_first_race()
-    expect ann.delete("{first_race}/entries/{blue}").text_at("error") == "released"
-    expect enter(ann, first_race, red).text_at("error") == "released"
+    expect refusal(ann.delete("{first_race}/entries/{blue}")) == (409, "released")
+    expect refusal(enter(ann, first_race, red)) == (409, "released")
     race = bo.get(first_race)
     expect race.int_at("birds.size") == 1 and race.text_at("birds.0.status") == "flying"
   })
@@ -52,12 +52,12 @@ test "a bird that's away or resting can't be entered in another race" {
     ann = member_at("ann", 0, 0)
     blue = add_bird(ann, "Blauwe")
     expect enter(ann, first_race, blue).status() == 201
-    expect enter(ann, first_race, blue).text_at("error") == "bird_booked"
+    expect refusal(enter(ann, first_race, blue)) == (409, "bird_booked")
 
     wait_for_first_race()
-    expect enter(ann, second_race, blue).text_at("error") == "bird_away"
+    expect refusal(enter(ann, second_race, blue)) == (409, "bird_away")
     wait(2 * day + minute)
-    expect enter(ann, second_race, blue).text_at("error") == "bird_resting"
+    expect refusal(enter(ann, second_race, blue)) == (409, "bird_resting")
     wait(4 * day + 20 * hour)
     expect enter(ann, second_race, blue).status() == 201
   })
@@ -73,9 +73,9 @@ test "setting the clock back doesn't reopen a race, or have it flown again" {
     result = ann.get(first_race).body
 
     move_clock(-5 * hour)
-    expect enter(ann, first_race, red).text_at("error") == "released"
+    expect refusal(enter(ann, first_race, red)) == (409, "released")
     expect ann.delete("{first_race}/entries/{blue}").status() == 404
-    expect train(ann, [blue], "halle").text_at("error") == "bird_away"
+    expect refusal(train(ann, [blue], "halle")) == (409, "bird_away")
     wait(5 * hour)
     expect ann.get(first_race).body == result
   })

@@ -1,6 +1,6 @@
 import time
 import server/scenarios { day, hour, kill, minute, start, wait }
-import /src/scenes { add_bird, member_at, status_of, train, tuesday, with_server }
+import /src/scenes { add_bird, member_at, refusal, status_of, train, tuesday, with_server }
 
 with scenarios
 
@@ -42,7 +42,7 @@ test "a bird that flew alone rests for 6 hours, and 45 minutes for each minute t
     expect ann.get("/birds/{blue}").text_at("ready_at") == "{ready_at}"
 
     wait(ready_at - 1s - Clock.now())
-    expect train(ann, [blue], "halle").text_at("error") == "bird_resting"
+    expect refusal(train(ann, [blue], "halle")) == (409, "bird_resting")
     wait(1s)
     expect train(ann, [blue], "halle").status() == 201
   })
@@ -96,8 +96,8 @@ test "a bird can't be sent off or retired while it's booked, away or resting" {
       (2 * hour, "bird_resting"),
     ] {
       wait(delay)
-      expect train(ann, [red, blue], "halle").text_at("error") == code
-      expect ann.delete("/birds/{blue}").text_at("error") == code
+      expect refusal(train(ann, [red, blue], "halle")) == (409, code)
+      expect refusal(ann.delete("/birds/{blue}")) == (409, code)
       expect status_of(ann, red) == "ready"
     }
 
@@ -116,7 +116,7 @@ test "a training flight can be canceled until its release" {
     expect status_of(ann, blue) == "ready" and ann.get("/trainings").int_at("trainings.size") == 0
 
     released = train(ann, [blue], "halle")
-    expect ann.delete("/trainings/{released.text_at("id")}").text_at("error") == "released"
+    expect refusal(ann.delete("/trainings/{released.text_at("id")}")) == (409, "released")
   })
 }
 
@@ -127,8 +127,8 @@ test "a training flight that makes no sense is refused" {
     expect train(ann, [], "halle").status() == 400
     expect train(ann, [blue, blue], "halle").status() == 400
     expect train(ann, [blue], "barcelona").status() == 400
-    expect train(ann, [blue], "mechelen").text_at("error") == "too_close"
-    expect train(ann, [blue], "halle", "2027-03-01T08:00:00Z").text_at("error") == "in_the_past"
+    expect refusal(train(ann, [blue], "mechelen")) == (400, "too_close")
+    expect refusal(train(ann, [blue], "halle", "2027-03-01T08:00:00Z")) == (400, "in_the_past")
     expect train(bo, [blue], "halle").status() == 404
   })
 }
