@@ -162,7 +162,7 @@ fn Drawn.numbers(self) -> List<Int> {
   List.filled_by(@count + 1, i => (@first + if @goes_down { -i } else { i }).floor_mod(16))
 }
 
-// The ticket's rules, a bird at a time. Returns the plan's outcomes.
+// README.md's rules for carrying out a plan, a bird at a time. Returns the plan's outcomes.
 fn model(edit loft: List<Doing>, numbers: [Int], is_race: Bool) -> Text {
   var team = loft.count(doing => doing is :entered), fates = List<Text>()
   for n in numbers {

@@ -1,4 +1,5 @@
-// Tests of leaving the club around the time of a race.
+// Tests of leaving the club, mostly around the time of a race. released.tests has those in which
+// the clock is set back between a plan and its flight.
 import tasks
 import server/saved_state
 import server/saved_state_disk
@@ -10,16 +11,27 @@ import ./main
 import ./scenes {
   add_bird, enter, first_race, first_release, fliers, found_loft, leave, member_at, moment, path_of,
   plan_race, plan_training, refusal, second_race, set_clock, sign_up, sunday_evening, train,
-  wait_until, with_server,
+  wait_for_first_race, wait_until, with_server,
 }
 import ./state { database }
 
 with scenarios
 
-fn bob_and_cas_enter() -> (TestClient, TestClient) {
+type WayIn = by_hand | by_plan | both
+type Backlog = Int where 0 <= it <= 4
+
+// Returns Bob and Cas. Bob enters B by hand, and has some training plans to be done before the
+// race. Cas puts C in the race in the given way.
+fn bob_and_cas_enter(way_in: WayIn = :by_hand, trainings: Backlog = 0) -> (TestClient, TestClient) {
   (bob, cas) = (member_at("bob", 0, 0), member_at("cas", 3000, 4000))
+  (trainee, c) = (add_bird(bob, "Trainee"), add_bird(cas, "C"))
   expect enter(bob, first_race, add_bird(bob, "B")).status() == 201
-  expect enter(cas, first_race, add_bird(cas, "C")).status() == 201
+  for i in 0..trainings {
+    expect plan_training(bob, [trainee], "2027-03-0{i + 2}T10:00:00Z").status() == 201
+  }
+
+  if way_in is not :by_plan { expect enter(cas, first_race, c).status() == 201 }
+  if way_in is not :by_hand { expect plan_race(cas, [c]).status() == 201 }
   (bob, cas)
 }
 
@@ -31,6 +43,45 @@ fn league(member: TestClient) -> (List<Text>, Int) {
     rows.map(row => table.text_at("{row}.loft")).sorted(),
     rows.map(row => table.int_at("{row}.points")).sum(),
   )
+}
+
+test "an old session needs the password to delete the account" {
+  with_server(() => {
+    ann = sign_up("ann")
+    wait(24h)
+    expect ann.delete("/me").status() == 403
+    expect leave(ann, "ann").status() == 204
+  })
+}
+
+test "a member who leaves is out of the next race, and stays in those that were flown" {
+  with_server(() => {
+    (ann, bo, cy) = (member_at("ann", 0, 0), member_at("bo", 9000, 0), member_at("cy", 0, 9000))
+    for member in [ann, bo] {
+      expect enter(member, first_race, add_bird(member, "Blauwe")).status() == 201
+    }
+
+    expect ann.delete("/me").status() == 204
+
+    wait_for_first_race()
+    expect leave(bo, "bo").status() == 204
+    wait(4h)
+    race = cy.get(first_race)
+    expect race.int_at("birds.size") == 1 and race.text_at("birds.0.loft") == "Loft of bo"
+    expect cy.get("{first_race}/tracks/{race.text_at("birds.0.bird_id")}").status() == 200
+    expect cy.get("/lofts").int_at("lofts.size") == 1
+  })
+}
+
+test "a member who leaves after a race's time is in it, even if it's overdue" {
+  with_server(() => {
+    (bob, cas) = (member_at("bob", 0, 0), member_at("cas", 3000, 4000))
+    expect plan_race(cas, [add_bird(cas, "C")]).status() == 201
+    move_clock(moment(sunday_evening) - Clock.now())
+    expect leave(cas, "cas").status() == 204
+    wait(2s)
+    expect fliers(bob.get(first_race)) == ["C"]
+  })
 }
 
 test "a member who leaves while a race is overdue is in it, and in its points" {
@@ -80,12 +131,13 @@ test "while a full disk holds a race up, a member who's in it can't leave" {
 
 test "a leaver is refused after 10 seconds even if the disk is stuck or broken" {
   with_server(() => {
-    (_, cas) = club_before_the_race(each(WayIn.all), trainings: 0)
+    (_, cas) = bob_and_cas_enter(each(WayIn.all))
     set_disk_fault(each(scenarios.DiskFault.slow(40s), scenarios.DiskFault.error))
     set_clock(first_release)
     wait(2s)
 
-    // A sync holds up one of the four cores, so this asks on each.
+    // A sync holds up one of the four cores, so this asks on each. One may get no reply at all,
+    // which `refusal` can't read.
     asked = Clock.monotonic()
     in_time = tasks.map_index(4, _ => {
       leave(cas, "cas").contains("catching_up") and 10s <= Clock.monotonic() - asked < 11s
@@ -95,23 +147,6 @@ test "a leaver is refused after 10 seconds even if the disk is stuck or broken" 
   })
 }
 
-type WayIn = by_hand | by_plan | both
-
-// Bob enters B by hand, and has some training flights to be done before the race.
-fn club_before_the_race(way_in: WayIn, trainings: Backlog) -> (TestClient, TestClient) {
-  (bob, cas) = (member_at("bob", 0, 0), member_at("cas", 3000, 4000))
-  (trainee, c) = (add_bird(bob, "Trainee"), add_bird(cas, "C"))
-  expect enter(bob, first_race, add_bird(bob, "B")).status() == 201
-  for i in 0..trainings {
-    expect plan_training(bob, [trainee], "2027-03-0{i + 2}T10:00:00Z").status() == 201
-  }
-
-  if way_in is not :by_plan { expect enter(cas, first_race, c).status() == 201 }
-  if way_in is not :by_hand { expect plan_race(cas, [c]).status() == 201 }
-  (bob, cas)
-}
-
-type Backlog = Int where 0 <= it <= 4
 type Milliseconds = Int where 0 <= it <= 2_000
 type Holdup = clock_jump | slow_disk | full_disk | outage
 
@@ -144,7 +179,7 @@ test "whoever leaves at or after the release is in the race, however late it's f
   late_by: Milliseconds,
 ) {
   with_server(() => {
-    (bob, cas) = club_before_the_race(way_in, trainings)
+    (bob, cas) = bob_and_cas_enter(way_in, trainings)
     hold_up(holdup, until: first_release + Duration.from_ms(late_by))
     expect leave(cas, "cas").status() == 204
 
@@ -183,6 +218,24 @@ test "a member who left on Monday isn't in the race, though the power failed at 
   })
 }
 
+test "a member who leaves before a race's time isn't in it, whenever the server stops" {
+  with_server(() => {
+    (bob, cas) = (member_at("bob", 0, 0), member_at("cas", 3000, 4000))
+    expect plan_race(cas, [add_bird(cas, "C")]).status() == 201
+    set_disk_fault(:slow(100ms))
+    expect leave(cas, "cas").status() == 204
+    power_loss()
+    set_disk_fault(:ok)
+    wait_until(sunday_evening)
+    simulate(only: [], () => {
+      start([])
+      wait(2s)
+    })
+
+    expect fliers(bob.get(first_race)) == [] and bob.get("/lofts").int_at("lofts.size") == 1
+  })
+}
+
 test "a member who has left a moment before the release isn't in the race" {
   with_server(() => {
     (bob, cas) = bob_and_cas_enter()
@@ -208,7 +261,7 @@ test "whoever has left before the release is in neither the race nor its points"
   companions: Companions,
 ) {
   with_server(() => {
-    (bob, cas) = club_before_the_race(way_in, trainings)
+    (bob, cas) = bob_and_cas_enter(way_in, trainings)
     var leavers: List<(Text, TestClient)> = [("cas", cas)]
     for i in 0..companions {
       member = member_at("dirk{i}", 0, 0)

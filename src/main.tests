@@ -5,7 +5,7 @@ import server/request_search
 import server/scenarios { day, hour, move_clock, power_loss, start, wait }
 import ./scenes {
   add_bird, enter, first_race, first_release, fliers, flight_of, log_in, member_at, outcomes,
-  path_of, plan_race, plan_training, second_race, sign_up, status_of, train, wait_for_first_race,
+  path_of, plan_race, plan_training, second_race, status_of, train, wait_for_first_race,
   with_server,
 }
 
@@ -173,33 +173,5 @@ test "whatever fails, each plan is carried out once, with the birds that were re
     start([])
     wait(hour)
     expect paths.map(path => ann.get(path).body) == before
-  })
-}
-
-test "a member who leaves is out of the next race, and stays in those that were flown" {
-  with_server(() => {
-    (ann, bo, cy) = (member_at("ann", 0, 0), member_at("bo", 9000, 0), member_at("cy", 0, 9000))
-    for member in [ann, bo] {
-      expect enter(member, first_race, add_bird(member, "Blauwe")).status() == 201
-    }
-
-    expect ann.delete("/me").status() == 204
-
-    wait_for_first_race()
-    expect bo.call("DELETE", "/me", `{"password":"bo password"}`).status() == 204
-    wait(4 * hour)
-    race = cy.get(first_race)
-    expect race.int_at("birds.size") == 1 and race.text_at("birds.0.loft") == "Loft of bo"
-    expect cy.get("{first_race}/tracks/{race.text_at("birds.0.bird_id")}").status() == 200
-    expect cy.get("/lofts").int_at("lofts.size") == 1
-  })
-}
-
-test "an old session needs the password to delete the account" {
-  with_server(() => {
-    ann = sign_up("ann")
-    wait(day)
-    expect ann.delete("/me").status() == 403
-    expect ann.call("DELETE", "/me", `{"password":"ann password"}`).status() == 204
   })
 }

@@ -268,7 +268,7 @@ data SeenPick { bird_id: Text, outlook: Text? }
 data SeenPlan is Json { stage: Text, release_at: Moment, race: Text?, birds: List<SeenPick> }
 data SeenBird is Json { status: Text, booked_for: Text?, ready_at: Moment? }
 
-// The ticket's rules, going only by what Ann can see on other routes.
+// README.md's table of outlooks, going only by what Ann can see on other routes.
 fn model(ann: TestClient, bird_id: Str, plan: SeenPlan, earlier: [SeenPlan]) -> Text {
   reply = ann.get("/birds/{bird_id}")
   if reply.status() == 404 { return "not_ready" }

@@ -13,8 +13,8 @@ import server/scenarios {
 import ./destiny
 import ./main
 import ./scenes {
-  add_bird, enter, first_race, first_release, fliers, member_at, outcomes, path_of, plan_race,
-  plan_training, second_race, train, wait_for_first_race,
+  add_bird, enter, first_race, first_release, fliers, leave, member_at, outcomes, path_of,
+  plan_race, plan_training, second_race, train, wait_for_first_race,
 }
 
 with scenarios
@@ -202,7 +202,7 @@ fn race_that_plans_leave_empty(is_planned: Bool, plan_ids: [Text]) -> World {
   }
 
   wait(day)
-  expect cas.call("DELETE", "/me", `{"password":"cas password"}`).status() == 204
+  expect leave(cas, "cas").status() == 204
   wait_for_first_race(offset: -59s)
   world.told = ask(bo, ["GET"], world.others + race_days, "")
 

@@ -3,9 +3,8 @@ import ./bird { Bird }
 import ./plan { Pick, Plan }
 import ./release { Release }
 import ./scenes {
-  add_bird, enter, first_race, fliers, flight_of, leave, member_at, moment, outcomes, path_of,
-  plan_race, plan_training, refusal, status_of, sunday_evening, train, tuesday, wait_until,
-  with_server,
+  add_bird, enter, first_race, fliers, flight_of, member_at, moment, outcomes, path_of, plan_race,
+  plan_training, refusal, status_of, sunday_evening, train, tuesday, wait_until, with_server,
 }
 
 const monday = Moment.epoch() + 1000h
@@ -176,36 +175,6 @@ test "while a full disk holds a plan up, its owner can't change its birds" with 
     set_disk_fault(:ok)
     expect refusal(ann.delete("/birds/{a}")) == (409, "bird_resting")
     expect outcomes(ann, plan) == "released"
-  })
-}
-
-test "a member who leaves after a race's time is in it, even if it's overdue" with scenarios {
-  with_server(() => {
-    (bob, cas) = (member_at("bob", 0, 0), member_at("cas", 3000, 4000))
-    expect plan_race(cas, [add_bird(cas, "C")]).status() == 201
-    move_clock(moment(sunday_evening) - Clock.now())
-    expect leave(cas, "cas").status() == 204
-    wait(2s)
-    expect fliers(bob.get(first_race)) == ["C"]
-  })
-}
-
-test "a member who leaves before a race's time isn't in it, whenever the server stops"
-    with scenarios {
-  with_server(() => {
-    (bob, cas) = (member_at("bob", 0, 0), member_at("cas", 3000, 4000))
-    expect plan_race(cas, [add_bird(cas, "C")]).status() == 201
-    set_disk_fault(:slow(100ms))
-    expect leave(cas, "cas").status() == 204
-    scenarios.power_loss()
-    set_disk_fault(:ok)
-    wait_until(sunday_evening)
-    simulate(only: [], () => {
-      start([])
-      wait(2s)
-    })
-
-    expect fliers(bob.get(first_race)) == [] and bob.get("/lofts").int_at("lofts.size") == 1
   })
 }
 
