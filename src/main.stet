@@ -15,12 +15,14 @@ import ./closing
 import ./routes/accounts
 import ./routes/birds
 import ./routes/landmarks
+import ./routes/leaving
 import ./routes/lofts
 import ./routes/plans
 import ./routes/privacy
 import ./routes/races
 import ./routes/standings
 import ./routes/trainings
+import ./routes/waiting
 import ./state { database }
 import ./timetable
 
@@ -31,6 +33,7 @@ fn add_routes(edit router: http.Router<Text>) {
   accounts.add_routes(edit router)
   birds.add_routes(edit router)
   landmarks.add_routes(edit router)
+  leaving.add_routes(edit router)
   lofts.add_routes(edit router)
   plans.add_routes(edit router)
   races.add_routes(edit router)
@@ -41,7 +44,7 @@ fn add_routes(edit router: http.Router<Text>) {
 }
 
 fn sign_in(request: http.SignInRequest, started: Moment) -> auth.SignIn<Text> {
-  timetable.wait_for_backlog(started)
+  waiting.for_backlog(started)
   members.identify_caller(request, database.members())
 }
 

@@ -15,11 +15,6 @@ import ./state { State, database }
 const clock_check = 1s
 
 const retry_delay = 1s
-const backlog_patience = 5s
-
-// A request that waits looks again this often. If it woke at every save, a long backlog would use
-// up its processor time.
-const poll_interval = 50ms
 
 type Task = carry_out(owner: Text, plan_id: Text) | fly(release_id: Text)
 data Event { at: Moment, task: Task }
@@ -107,26 +102,8 @@ fn carry_out_unless_gone(edit state: State, edit tx: Tx, id: Str) {
   }
 }
 
-// Whether the time of one of the member's plans has come, and the timetable has yet to pass it.
-// Then the plan is still to be carried out, or its birds to be flown.
-pub fn is_behind(state: State, owner: Str, now: Moment) -> Bool {
-  own = state.plans.all_by(it => it.time).under(owner).through((owner, now))
-  latest = own.reversed().limit(1).values().pop() else return false
-  not has_passed(state, latest.at)
-}
-
-// Whether the member has to wait before they leave, so that their birds that were due to fly do. A
-// bird that a plan has released is due, even if the clock has been set back since.
-pub fn holds_leaver(state: State, owner: Str, now: Moment) -> Bool {
-  if is_behind(state, owner, now) { return true }
-  state.birds.all().under(owner).to_list().any((((_, id), bird)) => {
-    booking = bird.booking else return false
-    state.has_released(owner, id, booking)
-      or (booking.at <= now and state.releases.get(booking.release)?.kind == :race)
-  })
-}
-
-fn has_passed(state: State, at: Moment) -> Bool {
+// Whether all that was due at or before this time has been done.
+pub fn has_passed(state: State, at: Moment) -> Bool {
   if next_event(state) is some(event) { at < event.at } else { true }
 }
 
@@ -143,28 +120,4 @@ pub fn may_fill_race(state: State, at: Moment) -> Bool {
   }
 
   false
-}
-
-// So that nobody is shown the club as it was when the server stopped, this waits for what fell due
-// before it started. If that's slow or fails, requests go on without it.
-pub fn wait_for_backlog(started: Moment) {
-  time_left = started + backlog_patience - Clock.now()
-  if 0s < time_left <= backlog_patience {
-    _ = wait_for(time_left, state => has_passed(state, started)) catch _ { false }
-  }
-}
-
-// Returns false if the time runs out first.
-pub fn wait_for(time_limit: Duration, test: fn(State) -> Bool) -> Bool {
-  deadline = Clock.monotonic() + time_limit
-  while not store.read_state(database.state(), state => test(state)) {
-    if not pause(deadline) { return false }
-  }
-
-  true
-}
-
-// Waits a moment for the timetable to move on. Returns false if it's time to give up.
-pub fn pause(deadline: MonotonicTime) -> Bool {
-  Clock.monotonic() < deadline and tasks.sleep(poll_interval) is :woke
 }

@@ -1,4 +1,4 @@
-// Signing up, logging in and leaving.
+// Signing up, and logging in and out.
 import error
 import settings
 import server/account
@@ -6,9 +6,7 @@ import server/http { Anyone, NoLimit, Request, Response, SignedIn }
 import server/members
 import server/verbs { Verbs }
 import /src/admission { Admission }
-import /src/state { database, State }
-import /src/timetable
-import ./booking
+import /src/state { database }
 
 pub fn add_routes(edit router: http.Router<Text>) {
   router.write("POST /logout", log_out)
@@ -17,11 +15,6 @@ pub fn add_routes(edit router: http.Router<Text>) {
   router.with(members.slow, group => {
     group.write("POST /join", join)
     group.write("POST /login", log_in)
-    group.write("DELETE /me", leave)
-  })
-
-  database.background(edit router, operator => {
-    members.clean_up_removed(operator, database, State.remove_member)
   })
 }
 
@@ -52,23 +45,4 @@ fn log_in(_: Anyone<NoLimit>, request: Request) -> Response {
 
 fn log_out(caller: SignedIn<Text>, request: Request) -> Response {
   members.log_out(request, caller, database)
-}
-
-// Ten minutes after logging in, a member has to send their password to do this.
-fn leave(caller: SignedIn<Text>, request: Request) -> Response {
-  password = account.password_if_sent(request)
-  booking.wait_to_leave(caller.id)
-  members.confirm_caller(request, caller, password, database, grace: 600s)
-
-  // A plan may have released a bird while the password was checked.
-  booking.write_when(
-    request,
-    caller,
-    (state, tx) => not timetable.holds_leaver(state, tx.user_id, tx.now),
-    (_, tx) => {
-      tx.allow_when_full()
-      members.remove_account(edit tx, copy tx.user_id, members.as_self(), database)
-      http.empty(204)
-    },
-  )
 }

@@ -3,10 +3,8 @@ import error
 import server/http { Request, Response, SignedIn }
 import server/saved_state { Tx }
 import /src/bird { Booking, Status }
-import /src/state { State, database }
-import /src/timetable
-
-const patience = 10s
+import /src/state { State }
+import ./waiting
 
 // Makes a change that books, withdraws or retires the caller's birds. It goes after any of their
 // plans whose time has come, so that it can't change which birds those release.
@@ -15,49 +13,12 @@ pub fn write(
   caller: SignedIn<Text>,
   change: saved_state.Edit<State, Response>,
 ) -> Response {
-  write_when(
+  waiting.write_when(
     request,
     caller,
-    (state, tx) => not timetable.is_behind(state, tx.user_id, tx.now),
+    (state, tx) => not waiting.has_overdue_plan(state, tx.user_id, tx.now),
     change,
   )
-}
-
-// Makes a change once the timetable has got far enough. That's tested in the change itself, so that
-// no plan can be carried out in between.
-pub fn write_when(
-  request: Request,
-  caller: SignedIn<Text>,
-  has_caught_up: fn(State, Tx) -> Bool,
-  change: saved_state.Edit<State, Response>,
-) -> Response {
-  deadline = Clock.monotonic() + patience
-  loop {
-    return database.write(request, caller, (state, tx) => {
-      if not has_caught_up(state, tx) {
-        tx.rollback()  // so that this request may write again
-        fail catching_up()
-      }
-
-      change(edit state, edit tx)
-    }) catch error.Error(e) {
-      if e.client_code() != "catching_up" or not timetable.pause(deadline) { fail e }
-      continue
-    }
-  }
-}
-
-// Waits until the member's birds that are due to fly by now have been flown. It only reads, so it
-// gives up in time even if the disk is stuck.
-pub fn wait_to_leave(owner: Str) {
-  now = Clock.now()
-  if not timetable.wait_for(patience, state => not timetable.holds_leaver(state, owner, now)) {
-    fail catching_up()
-  }
-}
-
-fn catching_up() -> error.Error {
-  error.unavailable("a plan or a race is overdue", code: "catching_up")
 }
 
 // Fails unless the caller has this bird, and it's ready.

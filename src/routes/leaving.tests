@@ -7,13 +7,13 @@ import server/scenarios {
   TestClient, kill, move_clock, power_loss, run_command, set_disk_fault, start, wait,
 }
 import server/store
-import ./main
-import ./scenes {
+import /src/main
+import /src/scenes {
   add_bird, enter, first_race, first_release, fliers, found_loft, leave, member_at, moment, path_of,
   plan_race, plan_training, refusal, second_race, set_clock, sign_up, sunday_evening, train,
   wait_for_first_race, wait_until, with_server,
 }
-import ./state { database }
+import /src/state { database }
 
 with scenarios
 
