@@ -70,35 +70,31 @@ fn do_next(edit state: State, edit tx: Tx, operator: Operator) {
   event = next_event(state) else return
   if tx.now < event.at { return }
 
+  // A member's rows are deleted after their account, and the timetable may get there in between.
+  // Leaving waits for any plan or race that's due, so a member who's gone had left before its time.
+  // Their rows go first, and whatever is still due is done in the next change.
+  if owners(state, event.task).first_where(owner => tx.members.get(owner) is none) is some(leaver) {
+    tx.act_for(operator, leaver)
+    _ = state.remove_member(edit tx, leaver)
+    return
+  }
+
   match event.task {
     :carry_out(owner, id) => {
       // A plan acts for its owner, so it's held to the same rules as a booking by hand.
       tx.act_for(operator, owner)
-      carry_out_unless_gone(edit state, edit tx, id)
+      training_id = tx.new_id()
+      basketing.carry_out(edit state, tx.user_id, id, training_id)
     }
-    :fly(id) => {
-      owners = liberation.owners(state, id)
-      if owners.first_where(owner => has_left(tx, owner)) is some(leaver) {
-        // The flight is still due, so it's tried again without their birds.
-        tx.act_for(operator, leaver)
-        _ = state.remove_member(edit tx, leaver)
-      } else {
-        liberation.liberate(edit state, id, seed: Random.below(Int.max_value()))
-      }
-    }
+    :fly(id) => liberation.liberate(edit state, id, seed: Random.below(Int.max_value()))
   }
 }
 
-// A member's rows are deleted after their account, and the timetable may get there in between.
-// Leaving waits for any plan or race that's due, so a member who's gone had left before its time.
-fn has_left(tx: Tx, owner: Str) -> Bool { tx.members.get(owner) is none }
-
-fn carry_out_unless_gone(edit state: State, edit tx: Tx, id: Str) {
-  if has_left(tx, tx.user_id) {
-    _ = state.remove_member(edit tx, copy tx.user_id)
-  } else {
-    training_id = tx.new_id()
-    basketing.carry_out(edit state, tx.user_id, id, training_id)
+// The members whose birds a task may send out.
+fn owners(state: State, task: Task) -> List<Text> {
+  match task {
+    :carry_out(owner, _) => [owner]
+    :fly(id) => liberation.owners(state, id)
   }
 }
 

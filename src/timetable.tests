@@ -1,3 +1,5 @@
+import system { FakeDisk }
+import server/saved_state_disk
 import server/scenarios { day, hour, kill, move_clock, set_disk_fault, start, wait }
 import ./bird { Bird }
 import ./plan { Pick, Plan }
@@ -42,13 +44,26 @@ test "things are done in order of time, and at one moment race plans, training p
   expect order == ["b", "p3", "p1", "p2", "d", "c", "p0", "a"]
 }
 
-test "the plan of a member who has left is deleted, and not carried out" {
-  var state = State {}, tx = saved_state.fake_tx("ann", monday)  // This has no members.
-  state.birds.insert(("ann", "blue"), Bird("Blue", :stayer, :bold))
-  birds: List<Pick> = [Pick { bird_id: "blue", bird_name: "Blue" }]
-  state.plans.insert(("ann", "p"), Plan { site: :halle, at: monday, race: "r", birds })
-  carry_out_unless_gone(edit state, edit tx, "p")
-  expect state.plans.size() == 0 and state.releases.size() == 0
+// This takes one step of the timetable by itself, so the job that deletes a leaver's rows can't get
+// there first.
+test "the plan of a member who has left is deleted, and not carried out"
+    with Fs, Disk, FileInfo, FileControl = FakeDisk.new() {
+  opened = saved_state_disk.open_in(database, "data")
+  operator = opened.operator()
+  with saved_state.Store = take opened {
+    database.change(rules.no_caller(), (state, tx) => {
+      tx.act_for(operator, "ann")  // She has no account.
+      state.birds.insert(("ann", "blue"), Bird("Blue", :stayer, :bold))
+      birds: List<Pick> = [Pick { bird_id: "blue", bird_name: "Blue" }]
+      state.plans.insert(("ann", "p"), Plan { site: :halle, at: tx.now + 1s, race: "r", birds })
+    })
+
+    _ = tasks.sleep(1s)
+    database.change(rules.no_caller(), (state, tx) => do_next(edit state, edit tx, operator))
+    expect store.read_state(database.state(), state => (state.plans.size(), state.releases.size()))
+      == (0, 0)
+    database.close()
+  }
 }
 
 test "a release that a full disk held up is flown once there's room" with scenarios {
