@@ -11,7 +11,6 @@ import server/members
 import server/saved_state
 import server/saved_state_disk
 import ./admission
-import ./closing
 import ./routes/accounts
 import ./routes/birds
 import ./routes/landmarks
@@ -23,6 +22,7 @@ import ./routes/races
 import ./routes/standings
 import ./routes/trainings
 import ./routes/waiting
+import ./save_cutoff
 import ./state { database }
 import ./timetable
 
@@ -65,7 +65,7 @@ pub fn main() {
   http_config.validate(host)
   with settings.Given = settings.give(who_may_join),
       saved_state.Store = saved_state_disk.open(database),
-      closing.Closed = closing.Mark(Clock.now()) {
+      save_cutoff.SaveCutoff = save_cutoff.Cutoff(Clock.now()) {
     started = Clock.now()
 
     // Up to four cores serve requests. They share what's provided above, and each has its own

@@ -6,9 +6,8 @@ import server/rules
 import server/saved_state { Operator, Tx }
 import server/store
 import ./basketing
-import ./closing
 import ./liberation
-import ./plan { race_turn }
+import ./save_cutoff
 import ./state { State, database }
 
 // A sleep doesn't notice when the clock is set, so the job looks at it this often.
@@ -54,7 +53,7 @@ fn do_or_await_next(operator: Operator) {
 
   // This goes before a race's plans and flight, or it would show by its delay that there were some.
   now = Clock.now()
-  if closing.is_due(now) { return closing.move_mark(now) }
+  if save_cutoff.is_stale(now) { return save_cutoff.move_to(now) }
 
   // A change's time is in whole milliseconds.
   time_left = if next is some(event) { event.at.round_up(1ms) - now } else { forever }
@@ -101,19 +100,4 @@ fn owners(state: State, task: Task) -> List<Text> {
 // Whether all that was due at or before this time has been done.
 pub fn has_passed(state: State, at: Moment) -> Bool {
   if next_event(state) is some(event) { at < event.at } else { true }
-}
-
-// Whether a plan that's still to be carried out may put a bird in the race at this time. One that's
-// sure not to doesn't count, as nobody else may know of it.
-pub fn may_fill_race(state: State, at: Moment) -> Bool {
-  for row in state.plans.all_by(it => it.due).under(race_turn(at)) {
-    (owner, _) = row.key()
-    for pick in row.value().birds {
-      bird = state.birds.get((owner, pick.bird_id)) else continue
-      flies_earlier = bird.booking is some(booking) and booking.at < at
-      if flies_earlier or bird.status(at) is :ready { return true }
-    }
-  }
-
-  false
 }

@@ -10,7 +10,8 @@ import /src/sheet { have_same_past }
 import /src/state { State }
 import /src/track { Fix }
 import ./birds
-import ./reports
+import ./reports { Report, Summary }
+import ./stages { AsOf }
 import ./standings
 import ./tracks
 
@@ -48,23 +49,36 @@ pub proof fn outlook_hides_ending(
 }
 
 // A release's report, and what it adds to the league, are the same whatever becomes of the birds
-// that are out.
-pub proof fn report_hides_endings(
+// that are out. A stage may read plans from the disk, so this can't be a `proof fn`.
+pub fn report_hides_endings(
   state: State,
   viewer: Str,
   id: Str,
   a: Release,
   b: Release,
-  now: Moment,
-) {
-  require differ_only_in_future(a, b, now)
-  claim reports.summary(state, id, a, now) == reports.summary(state, id, b, now)
-  claim reports.report(state, viewer, id, a, now) == reports.report(state, viewer, id, b, now)
-  claim standings.final_sheet(a, now) == standings.final_sheet(b, now)
+  as_of: AsOf,
+) -> Bool {
+  proved require differ_only_in_future(a, b, as_of.now)
+  claim result
 
-  if a.outcome is some(one) and b.outcome is some(other) {
-    sheet.hides_endings(one.flights, other.flights, (now - a.at).ms())
+  proof {
+    if a.outcome is some(one) and b.outcome is some(other) {
+      sheet.hides_endings(one.flights, other.flights, (as_of.now - a.at).ms())
+    }
   }
+
+  // A race with no birds has no ending to hide. Its stage goes by the plans on disk, which a proof
+  // can't follow, so all but that is compared.
+  is_empty = a.outcome?.flights.is_empty() == true
+  (summary, other_summary) =
+    (reports.summary(state, id, a, as_of), reports.summary(state, id, b, as_of))
+  (report, other_report) =
+    (reports.report(state, viewer, id, a, as_of), reports.report(state, viewer, id, b, as_of))
+
+  (is_empty or (summary.stage == other_summary.stage and report.stage == other_report.stage))
+    and Summary { ..summary, stage: other_summary.stage } == other_summary
+    and Report { ..report, stage: other_report.stage } == other_report
+    and standings.final_sheet(a, as_of.now) == standings.final_sheet(b, as_of.now)
 }
 
 spec fn differ_only_in_future(a: Release, b: Release, now: Moment) -> Bool {

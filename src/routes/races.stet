@@ -6,17 +6,12 @@ import server/http { Created, Reply, Request, Response, SignedIn }
 import server/verbs { Verbs }
 import /src/bird { Booking }
 import /src/calendar { Fixture, Season }
-import /src/closing { Closed }
 import /src/release { Release, max_entries_per_loft }
 import /src/state { State, database }
-import /src/timetable
 import ./booking
-import ./reports { Report, Stage, Summary }
+import ./reports { Report, Summary }
+import ./stages { AsOf }
 import ./tracks { TrackView }
-
-// A race with no birds is `flying` for this long, so that a rival can't tell from when it ends
-// whether anything was being saved at its release.
-const empty_race_time = 30s
 
 pub fn add_routes(edit router: http.Router<Text>) {
   router.read("GET /races", list)
@@ -41,45 +36,29 @@ data Wanted is http.Query { season: Season? = none }
 data Program is Json { season: Season, races: List<Summary> }
 
 fn list(_: SignedIn<Text>, request: Request, wanted: Wanted) -> Program {
-  (now, closed) = (Clock.now(), Closed.get())
-  season = wanted.season else calendar.season_at(now)
-  database.read(request, state => {
+  stages.read(request, (state, as_of) => {
+    season = wanted.season else calendar.season_at(as_of.now)
     races = calendar.fixtures_of(season).map(fixture => {
-      race = race_of(state, fixture)
-      summary = reports.summary(state, fixture.id(), race, now)
-      Summary { ..summary, stage: stage_of(state, race, summary.stage, now, closed) }
+      reports.summary(state, fixture.id(), race_of(state, fixture), as_of)
     })
 
     Program { season, races }
   })
 }
 
-fn report(state: State, viewer: Str, fixture: Fixture, now: Moment, closed: Moment) -> Report {
-  race = race_of(state, fixture)
-  shown = reports.report(state, viewer, fixture.id(), race, now)
-  Report { ..shown, stage: stage_of(state, race, shown.stage, now, closed) }
-}
-
-// A race that has no birds at its time isn't over while a plan, or a request that's being saved,
-// may still put some in it. `closed` has to be read before the state is.
-fn stage_of(state: State, race: Release, stage: Stage, now: Moment, closed: Moment) -> Stage {
-  has_birds = race.outcome is some(outcome) and not outcome.flights.is_empty()
-  if stage is not :finished or has_birds { return stage }
-
-  is_over = race.at + empty_race_time <= now
-    and race.at <= closed
-    and not timetable.may_fill_race(state, race.at)
-  if is_over { :finished } else { :flying }
+fn report(state: State, viewer: Str, fixture: Fixture, as_of: AsOf) -> Report {
+  reports.report(state, viewer, fixture.id(), race_of(state, fixture), as_of)
 }
 
 fn show_next(caller: SignedIn<Text>, request: Request) -> Report {
-  (now, closed) = (Clock.now(), Closed.get())
-  database.read(request, state => report(state, caller.id, calendar.next_fixture(now), now, closed))
+  stages.read(request, (state, as_of) => {
+    report(state, caller.id, calendar.next_fixture(as_of.now), as_of)
+  })
 }
 
 fn show(caller: SignedIn<Text>, request: Request, day: Date) -> Report {
-  (fixture, now, closed) = (fixture_on(day), Clock.now(), Closed.get())
-  database.read(request, state => report(state, caller.id, fixture, now, closed))
+  fixture = fixture_on(day)
+  stages.read(request, (state, as_of) => report(state, caller.id, fixture, as_of))
 }
 
 fn show_track(caller: SignedIn<Text>, request: Request, day: Date, bird: Str) -> TrackView {
@@ -109,7 +88,7 @@ fn add_entry(caller: SignedIn<Text>, request: Request, day: Date, new: NewEntry)
     }
 
     if not state.releases.has(id) { state.releases.insert(id, race) }
-    Created(reports.report(state, tx.user_id, id, race, tx.now)).respond()
+    Created(reports.report(state, tx.user_id, id, race, stages.in_change(tx))).respond()
   })
 }
 

@@ -7,8 +7,8 @@ import /src/release { Entry, Release }
 import /src/sheet { Line }
 import /src/state { State }
 import /src/wind { Wind }
+import ./stages { AsOf, Stage }
 
-pub type Stage = planned | flying | finished
 pub type LineStatus = booked | flying | home | strayed
 
 pub data LineView {
@@ -34,22 +34,13 @@ pub data Report is Json {
 
 pub data Summary is Json { id: Text, site: Landmark, release_at: Moment, stage: Stage }
 
-pub fn summary(state: State, id: Str, release: Release, now: Moment) -> Summary {
-  stage: Stage = if release.outcome is some(outcome) {
-    if sheet.is_final(outcome.flights, (now - release.at).ms()) { :finished } else { :flying }
-  } else if now < release.at {
-    :planned
-  } else if state.birds.count_by(it => it.booked_for, id) > 0 {
-    :flying  // It's about to be flown.
-  } else {
-    :finished  // It's a race with no birds.
-  }
-
+pub fn summary(state: State, id: Str, release: Release, as_of: AsOf) -> Summary {
+  stage = stages.of_release(state, id, release, as_of)
   Summary { id, site: release.site, release_at: release.at, stage }
 }
 
 // Until the birds are released, a member sees only their own.
-pub fn report(state: State, viewer: Str, id: Str, release: Release, now: Moment) -> Report {
+pub fn report(state: State, viewer: Str, id: Str, release: Release, as_of: AsOf) -> Report {
   claim if release.outcome is none {
     every line in result.birds {
       state.birds.row((viewer, line.bird_id)) is some(bird) and line.bird == bird.name
@@ -58,14 +49,14 @@ pub fn report(state: State, viewer: Str, id: Str, release: Release, now: Moment)
 
   // After that, it's the sheet, line for line.
   claim if release.outcome is some(outcome)
-      and sheet.lines_at(outcome.flights, (now - release.at).ms()) returns lines {
+      and sheet.lines_at(outcome.flights, (as_of.now - release.at).ms()) returns lines {
     result.birds.size == lines.size
       and every i, line in lines { shows(result.birds[i], line, release.at) }
   }
 
-  Summary { site, release_at, stage, .. } = summary(state, id, release, now)
+  Summary { site, release_at, stage, .. } = summary(state, id, release, as_of)
   birds = if release.outcome is some(outcome) {
-    sheet.lines_at(outcome.flights, (now - release_at).ms())
+    sheet.lines_at(outcome.flights, (as_of.now - release_at).ms())
       .map(line => line_view(line, release_at))
   } else {
     own = liberation.own_entries(state, viewer, id, site)

@@ -11,6 +11,7 @@ import /src/release { Release }
 import /src/state { State, database, max_birds_per_loft }
 import ./booking
 import ./reports { Report, Summary }
+import ./stages
 import ./tracks { TrackView }
 
 pub fn add_routes(edit router: http.Router<Text>) {
@@ -51,7 +52,7 @@ fn plan(caller: SignedIn<Text>, request: Request, new: NewTraining) -> Response 
 
     release = Release { kind: :training(tx.user_id), site: new.site, at }
     state.releases.insert(id, release)
-    Created(reports.report(state, tx.user_id, id, release, tx.now)).respond()
+    Created(reports.report(state, tx.user_id, id, release, stages.in_change(tx))).respond()
   })
 }
 
@@ -75,22 +76,20 @@ TrainingList is Json { writes_null = true }
 
 // The one that was planned last comes first.
 fn list(caller: SignedIn<Text>, request: Request, wanted: Wanted) -> TrainingList {
-  now = Clock.now()
-  database.read(request, state => {
+  stages.read(request, (state, as_of) => {
     rows = state.releases.all_with_key(it => it.trainer, caller.id).reversed()
     page = rows.page(
       wanted.from,
       wanted.limit,
-      (id, release) => reports.summary(state, id, release, now),
+      (id, release) => reports.summary(state, id, release, as_of),
     )
     TrainingList { trainings: page.items, next: page.next }
   })
 }
 
 fn show(caller: SignedIn<Text>, request: Request, id: Str) -> Report {
-  now = Clock.now()
-  database.read(request, state => {
-    reports.report(state, caller.id, id, own_training(state, caller.id, id), now)
+  stages.read(request, (state, as_of) => {
+    reports.report(state, caller.id, id, own_training(state, caller.id, id), as_of)
   })
 }
 
