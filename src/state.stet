@@ -12,7 +12,7 @@ import ./track { Fix, overlooks_nothing, passes, recognizes_only }
 
 pub const max_lofts = 200
 pub const max_birds_per_loft = 20
-pub const max_waiting_plans = 40
+pub const max_upcoming_plans = 40
 pub const max_recent_plans = 100
 
 pub data LoftIndexes { name: store.Index<Text> }
@@ -80,6 +80,11 @@ pub const database = saved_state.Database<State>.new()
 // How many of a member's birds are booked for a release. It reads nobody else's rows.
 pub fn State.team_size(self, owner: Str, release_id: Str) -> Int {
   @birds.all().under(owner).values().count(bird => bird.booking?.release == release_id)
+}
+
+// A plan is waiting until it's done. It's upcoming before its time, and overdue from then on.
+pub fn State.upcoming_plans(self, owner: Str, now: Moment) -> Int {
+  @plans.all_by(it => it.waiting).under(owner).after((owner, now)).count()
 }
 
 fn State.overdue_plans(self, owner: Str, now: Moment) -> Int {

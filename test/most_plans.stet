@@ -19,7 +19,7 @@ import /src/geography { Point }
 import /src/loft { Loft, Name }
 import /src/plan { Pick, Plan }
 import /src/state {
-  BirdIndexes, LoftIndexes, PlanIndexes, max_birds_per_loft, max_lofts, max_waiting_plans,
+  BirdIndexes, LoftIndexes, PlanIndexes, max_birds_per_loft, max_lofts, max_upcoming_plans,
 }
 
 data Joined is Json { token: Text }
@@ -59,7 +59,7 @@ fn save_plans(i: Int, race: Fixture) {
       birds.push(Pick { bird_id, bird_name: name })
     }
 
-    for n in 1..max_waiting_plans {
+    for n in 1..max_upcoming_plans {
       training = Plan { site: :zaventem, at: race.at - 72h - 15h * n, race: none, birds }
       state.plans.insert((owner, tx.new_id()), training)
     }
@@ -80,9 +80,9 @@ fn make_plans(api: web.Client) {
     .finish()
 
   began = Clock.monotonic()
-  for _ in 0..max_waiting_plans { _ = api.post_json<Made>("/plans", plan) }
+  for _ in 0..max_upcoming_plans { _ = api.post_json<Made>("/plans", plan) }
   listed = api.get_json<Plans>("/plans").plans
-  if listed.size != max_waiting_plans { panic("a plan is missing") }
+  if listed.size != max_upcoming_plans { panic("a plan is missing") }
   for i, shown in listed.reversed() {
     expected: Text = if i == 0 { "ready" } else { "unsure" }
     if shown.birds.count(it => it.outlook == expected) != birds.size {

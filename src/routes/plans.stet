@@ -7,9 +7,9 @@ import server/verbs { Verbs }
 import /src/landmark { Landmark }
 import /src/outlook { Outlook }
 import /src/plan { Fate, Pick, Plan }
-import /src/state { State, database, max_recent_plans, max_waiting_plans }
+import /src/state { State, database, max_recent_plans, max_upcoming_plans }
+import ./inputs { PageQuery, Team }
 import ./races
-import ./trainings { Team, Wanted }
 
 const furthest_ahead = 24h * 28
 
@@ -33,7 +33,8 @@ data PlanView is Json {
   training: Text?,
 }
 
-// An outlook goes by all of these, even those that aren't on the page.
+// Those whose stage is `waiting`, which an overdue plan's still is. An outlook goes by all of them,
+// even those that aren't on the page.
 fn waiting_plans(state: State, owner: Str) -> List<(Text, Plan)> {
   state.plans.all_by(it => it.waiting).under(owner).to_list().map((((_, id), plan)) => (id, plan))
 }
@@ -80,7 +81,7 @@ fn occasion_of(state: State, new: NewPlan) -> (Landmark, Moment, Text?) {
       race = races.race_of(state, fixture)
 
       // A race can have an outcome before its time if the machine's clock has been set back.
-      if race.outcome is not none { fail trainings.in_the_past() }
+      if race.outcome is not none { fail inputs.in_the_past() }
       (race.site, race.at, some(fixture.id()))
     }
     else => fail error.bad_request("A plan takes either site and release_at, or race.")
@@ -90,12 +91,12 @@ fn occasion_of(state: State, new: NewPlan) -> (Landmark, Moment, Text?) {
 fn add(caller: SignedIn<Text>, request: Request, new: NewPlan) -> Response {
   database.write(request, caller, (state, tx) => {
     (site, at, race) = occasion_of(state, new)
-    if at <= tx.now { fail trainings.in_the_past() }
+    if at <= tx.now { fail inputs.in_the_past() }
     if at > tx.now + furthest_ahead {
       fail error.bad_request("A plan can be at most 28 days ahead.", code: "too_far_ahead")
     }
 
-    trainings.check_site(state, tx.user_id, site)
+    inputs.check_site(state, tx.user_id, site)
     birds = new.birds.map(bird_id => {
       Pick { bird_id, bird_name: error.found(state.birds.get((tx.user_id, bird_id))).name }
     })
@@ -105,8 +106,7 @@ fn add(caller: SignedIn<Text>, request: Request, new: NewPlan) -> Response {
       fail error.conflict("You already have a plan for that race.", code: "already_planned")
     }
 
-    waiting = state.plans.all_by(it => it.waiting).under(tx.user_id).after((tx.user_id, tx.now))
-    if waiting.count() >= max_waiting_plans {
+    if state.upcoming_plans(tx.user_id, tx.now) >= max_upcoming_plans {
       fail error.conflict("You have all the plans waiting that you may.", code: "too_many_plans")
     }
 
@@ -126,12 +126,12 @@ data PlanList { plans: List<PlanView>, next: Text? }
 PlanList is Json { writes_null = true }
 
 // The latest time comes first, and then the one that was made last.
-fn list(caller: SignedIn<Text>, request: Request, wanted: Wanted) -> PlanList {
+fn list(caller: SignedIn<Text>, request: Request, query: PageQuery) -> PlanList {
   now = Clock.now()
   database.read(request, state => {
     waiting = waiting_plans(state, caller.id)
     rows = state.plans.all_by(it => it.time).under(caller.id).reversed()
-    page = rows.page(wanted.from, wanted.limit, ((_, id), plan) => {
+    page = rows.page(query.from, query.limit, ((_, id), plan) => {
       view(state, caller.id, id, plan, waiting, now)
     })
 

@@ -9,6 +9,7 @@ import /src/calendar { Fixture, Season }
 import /src/release { Release, max_entries_per_loft }
 import /src/state { State, database }
 import ./booking
+import ./inputs { SeasonQuery }
 import ./reports { Report, Summary }
 import ./stages { AsOf }
 import ./tracks { TrackView }
@@ -32,12 +33,11 @@ pub fn race_of(state: State, fixture: Fixture) -> Release {
 
 pub fn fixture_on(day: Date) -> Fixture { error.found(calendar.fixture_on(day)) }
 
-data Wanted is http.Query { season: Season? = none }
 data Program is Json { season: Season, races: List<Summary> }
 
-fn list(_: SignedIn<Text>, request: Request, wanted: Wanted) -> Program {
+fn list(_: SignedIn<Text>, request: Request, query: SeasonQuery) -> Program {
   stages.read(request, (state, as_of) => {
-    season = wanted.season else calendar.season_at(as_of.now)
+    season = query.or_current(as_of.now)
     races = calendar.fixtures_of(season).map(fixture => {
       reports.summary(state, fixture.id(), race_of(state, fixture), as_of)
     })

@@ -7,10 +7,10 @@ import /src/league { Standing }
 import /src/release { Release }
 import /src/sheet { Line }
 import /src/state { database }
+import ./inputs { SeasonQuery }
 
 pub fn add_routes(edit router: http.Router<Text>) { router.read("GET /standings", show) }
 
-data Wanted is http.Query { season: Season? = none }
 data LeagueTable is Json { season: Season, standings: List<Standing> }
 
 // A race counts once its last bird is home or has given up.
@@ -19,9 +19,9 @@ pub fn final_sheet(race: Release, now: Moment) -> List<Line>? {
   if sheet.is_final(flights, elapsed_ms) { sheet.lines_at(flights, elapsed_ms) } else { none }
 }
 
-fn show(_: SignedIn<Text>, request: Request, wanted: Wanted) -> LeagueTable {
+fn show(_: SignedIn<Text>, request: Request, query: SeasonQuery) -> LeagueTable {
   now = Clock.now()
-  season = wanted.season else calendar.season_at(now)
+  season = query.or_current(now)
   database.read(request, state => {
     sheets = calendar.fixtures_of(season)
       .filter_map(fixture => { final_sheet(try state.releases.get(fixture.id()), now) })

@@ -8,14 +8,15 @@ import /src/bird { Booking }
 import /src/landmark { Landmark }
 import /src/liberation
 import /src/release { Release }
-import /src/state { State, database, max_birds_per_loft }
+import /src/state { State, database }
 import ./booking
+import ./inputs { PageQuery, Team }
 import ./reports { Report, Summary }
 import ./stages
 import ./tracks { TrackView }
 
 pub fn add_routes(edit router: http.Router<Text>) {
-  router.write("POST /trainings", plan)
+  router.write("POST /trainings", book)
   router.read("GET /trainings", list)
   router.read("GET /trainings/:id", show)
   router.read("GET /trainings/:id/tracks/:bird", show_track)
@@ -31,19 +32,15 @@ fn own_training(state: State, owner: Str, id: Str) -> Release {
   fail error.not_found()
 }
 
-pub type Team = List<Text>
-  where 1 <= it.size <= max_birds_per_loft and Set.of(it).size == it.size,
-    "must be 1 to 20 different birds"
-
 // Without `release_at`, the birds are released at once. Unlike a Moment, a Timestamp is never past
 // the year 9999, so it can be sent back as RFC 3339.
 data NewTraining is Json { birds: Team, site: Landmark, release_at: Timestamp? = none }
 
-fn plan(caller: SignedIn<Text>, request: Request, new: NewTraining) -> Response {
+fn book(caller: SignedIn<Text>, request: Request, new: NewTraining) -> Response {
   booking.write(request, caller, (state, tx) => {
     at = new.release_at?.moment() else tx.now
-    if at < tx.now { fail in_the_past() }
-    check_site(state, tx.user_id, new.site)
+    if at < tx.now { fail inputs.in_the_past() }
+    inputs.check_site(state, tx.user_id, new.site)
 
     id = tx.new_id()
     for bird_id in new.birds {
@@ -56,31 +53,16 @@ fn plan(caller: SignedIn<Text>, request: Request, new: NewTraining) -> Response 
   })
 }
 
-pub fn in_the_past() -> error.Error {
-  error.bad_request("That time has passed.", code: "in_the_past")
-}
-
-// Fails unless the member has a loft that's out of sight of the site.
-pub fn check_site(state: State, owner: Str, site: Landmark) {
-  loft = state.lofts.get(owner) else fail error.conflict("Found a loft first.", code: "no_loft")
-  if site.is_in_sight_of(loft.position) {
-    fail error.bad_request("That site is in sight of your loft.", code: "too_close")
-  }
-}
-
-pub type PageSize = Int where 1 <= it <= 200
-pub data Wanted is http.Query { from: Text = "", limit: PageSize = 50 }
-
 data TrainingList { trainings: List<Summary>, next: Text? }
 TrainingList is Json { writes_null = true }
 
-// The one that was planned last comes first.
-fn list(caller: SignedIn<Text>, request: Request, wanted: Wanted) -> TrainingList {
+// The one that was booked last comes first.
+fn list(caller: SignedIn<Text>, request: Request, query: PageQuery) -> TrainingList {
   stages.read(request, (state, as_of) => {
     rows = state.releases.all_with_key(it => it.trainer, caller.id).reversed()
     page = rows.page(
-      wanted.from,
-      wanted.limit,
+      query.from,
+      query.limit,
       (id, release) => reports.summary(state, id, release, as_of),
     )
     TrainingList { trainings: page.items, next: page.next }
