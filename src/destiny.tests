@@ -11,8 +11,8 @@ import ./track { Fix }
 pub fn fly_releases(has_other_future: Bool) {
   with saved_state.Store = saved_state_disk.open_in(database, "data") {
     database.change(rules.no_caller(), (state, tx) => {
-      for (id, planned) in state.releases.all().to_list() {
-        if planned.outcome is not none { continue }
+      for (id, release) in state.releases.all().to_list() {
+        if release.outcome is not none { continue }
         before = copy state
         liberate(edit state, id, seed: 1)
         if has_other_future { change_future(edit state, before, id, tx.now) }

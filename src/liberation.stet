@@ -55,13 +55,13 @@ fn entry_of(state: State, owner: Str, bird_id: Str, bird: Bird, site: Landmark) 
 }
 
 pub fn liberate(edit state: State, id: Str, seed: Int) {
-  claim (old state).releases.row(id) is some(planned)
+  claim (old state).releases.row(id) is some(due)
     and state.releases.row(id) is some(flown)
     and flown.outcome is some(outcome)
-    and flown.site == planned.site
-    and flown.at == planned.at
-    and flown.kind == planned.kind
-    and every flight in outcome.flights { state.has_saved(old state, id, planned.site, flight) }
+    and flown.site == due.site
+    and flown.at == due.at
+    and flown.kind == due.kind
+    and every flight in outcome.flights { state.has_saved(old state, id, due.site, flight) }
   claim state.releases.differs_only_at((old state).releases, id)
   claim changes_only_by_flying(state, old state, id)
 

@@ -85,7 +85,7 @@ test "no sequence of requests breaks a rule" (seed: request_search.Seed) {
   request_search.run(after_first_race, seed, set_up_customer)
 }
 
-test "nobody else can tell what Ann has planned" {
+test "nobody else can tell what Ann has booked or trained" {
   with_server(() => {
     (ann, bo) = (member_at("ann", 0, 0), member_at("bo", 0, 0))
     paths: List<Text> = [

@@ -50,10 +50,11 @@ pub fn status_of(member: TestClient, bird: Str) -> Text {
 
 // Without a time, the birds are released at once.
 pub fn train(member: TestClient, birds: List<Text>, site: Str, release_at: Str? = none) -> Reply {
-  member.post("/trainings", json.encode(TrainingPlan { birds, site, release_at }))
+  member.post("/trainings", json.encode(TrainingBody { birds, site, release_at }))
 }
 
-data TrainingPlan is json.Json { birds: List<Text>, site: Text, release_at: Text? }
+// A booking by hand and a plan are asked for in the same words.
+data TrainingBody is json.Json { birds: List<Text>, site: Text, release_at: Text? }
 
 pub fn enter(member: TestClient, race: Str, bird: Str) -> Reply {
   member.post("{race}/entries", json.object().put("bird", bird).finish())
@@ -65,7 +66,7 @@ pub fn plan_training(
   release_at: Str,
   site: Str = "zaventem",
 ) -> Reply {
-  member.post("/plans", json.encode(TrainingPlan { birds, site, release_at }))
+  member.post("/plans", json.encode(TrainingBody { birds, site, release_at }))
 }
 
 pub fn plan_race(member: TestClient, birds: List<Text>, day: Str = "2027-03-07") -> Reply {

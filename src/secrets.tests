@@ -48,10 +48,10 @@ fn bodies(birds: [Text]) -> List<Text> {
   var all: List<Text> = [`{"name":"New"}`, `{"name":"New","position":{"east":0,"north":0}}`]
   for i, bird in birds {
     entry = json.object().put("bird", bird).finish()
-    plan = json.object().put("birds", [bird]).put("site", "mons").put("release_at", in_april)
+    training = json.object().put("birds", [bird]).put("site", "mons").put("release_at", in_april)
 
     // A bird can only be booked once, so the two ways take turns to go first.
-    all.append(if i % 2 == 0 { [entry, plan.finish()] } else { [plan.finish(), entry] })
+    all.append(if i % 2 == 0 { [entry, training.finish()] } else { [training.finish(), entry] })
     all.push(json.object().put("birds", [bird]).put("race", race_days[1]).finish())
   }
 

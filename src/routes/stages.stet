@@ -9,6 +9,8 @@ import /src/save_cutoff { SaveCutoff }
 import /src/sheet
 import /src/state { State, database }
 
+// `planned` is the API's word for any release that's still to come. It has nothing to do with
+// plans.
 pub type Stage = planned | flying | finished
 
 // A race with no birds is `flying` for this long, so that a rival can't tell from when it ends

@@ -110,9 +110,9 @@ test "a training flight can be canceled until its release" {
   with_server(() => {
     ann = member_at("ann", 0, 0)
     blue = add_bird(ann, "Blauwe")
-    planned = train(ann, [blue], "halle", tuesday)
-    expect planned.text_at("stage") == "planned" and planned.text_at("birds.0.status") == "booked"
-    expect ann.delete("/trainings/{planned.text_at("id")}").status() == 204
+    booked = train(ann, [blue], "halle", tuesday)
+    expect booked.text_at("stage") == "planned" and booked.text_at("birds.0.status") == "booked"
+    expect ann.delete("/trainings/{booked.text_at("id")}").status() == 204
     expect status_of(ann, blue) == "ready" and ann.get("/trainings").int_at("trainings.size") == 0
 
     released = train(ann, [blue], "halle")
@@ -159,7 +159,7 @@ test "training flights are listed in pages, latest first" {
   })
 }
 
-test "a training flight can't be planned for a time that RFC 3339 can't write" {
+test "a training flight can't be booked for a time that RFC 3339 can't write" {
   with_server(() => {
     ann = member_at("ann", 0, 0)
     blue = add_bird(ann, "Blauwe")
