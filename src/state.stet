@@ -124,10 +124,19 @@ pub State is saved_state.Stored {
   keeps_members = true
 
   // This runs after every change, whichever route or job made it. If a rule is broken, nothing is
-  // saved.
+  // saved. The rules go by subject: lofts, birds, bookings, releases, plans and the order of time.
+  //
+  // A rule with `keeps_rule` and `proved require` is also proved, so no route or job can break it.
+  // One with `guard_rule` is only checked as the server runs. Most of those rest on an index of a
+  // table on disk, and a proof doesn't know which rows such an index gives.
+  //
+  // It's one function for the sake of the proofs. A `proved require` is proved of each route only
+  // if it's written here, and the birds' rules aren't proved with their conditions in helpers.
   fn rules(before: State, after: State, edit tx: Tx) {
     // A new table won't compile until it's listed here.
     State { lofts, birds, releases, tracks, plans } = after
+
+    // ---- Lofts
 
     only_own_loft = lofts.all_changes(before.lofts, (owner, _, _) => owner == tx.user_id)
     kept_only_own_loft = tx.keeps_rule("a member can change only their own loft", only_own_loft)
@@ -137,6 +146,8 @@ pub State is saved_state.Stored {
     kept_lofts_stay = tx.keeps_rule("a loft is never moved or renamed", lofts_stay)
     proved require kept_lofts_stay
 
+    // ---- Birds
+
     only_own_birds = birds.all_changes(before.birds, ((owner, id), was, now) => {
       owner == tx.user_id or (now is not none and new_track(before, after, id, was) is not none)
     })
@@ -144,19 +155,6 @@ pub State is saved_state.Stored {
     kept_only_own_birds =
       tx.keeps_rule("only its owner or its flight can change a bird", only_own_birds)
     proved require kept_only_own_birds
-
-    booked_when_ready = birds.all_changes(before.birds, (_, was, now) => {
-      now?.booking is none
-        or now?.booking == was?.booking
-        or (was is some(bird)
-          and bird.booking is none
-          and bird.home_at <= tx.now
-          and bird.rested_at <= tx.now)
-    })
-
-    kept_booked_when_ready =
-      tx.keeps_rule("a bird that's away, resting or booked can't be booked", booked_when_ready)
-    proved require kept_booked_when_ready
 
     rest_stands = birds.all_changes(before.birds, (_, was, now) => {
       if was is some(earlier) and now is some(later) {
@@ -181,15 +179,20 @@ pub State is saved_state.Stored {
       tx.keeps_rule("a bird learns only landmarks that it flew past", learns_by_flying)
     proved require kept_learns_by_flying
 
-    flown_once = releases.all_changes(before.releases, (_, was, now) => {
-      was?.outcome is none or (now is none and was?.kind == :training(tx.user_id))
+    // ---- Bookings
+
+    booked_when_ready = birds.all_changes(before.birds, (_, was, now) => {
+      now?.booking is none
+        or now?.booking == was?.booking
+        or (was is some(bird)
+          and bird.booking is none
+          and bird.home_at <= tx.now
+          and bird.rested_at <= tx.now)
     })
 
-    tracks_stay = tracks.all_changes(before.tracks, ((release, _), was, now) => {
-      was is none or (now is none and not releases.has(release))
-    })
-
-    tx.guard_rule("a result never changes", flown_once and tracks_stay)
+    kept_booked_when_ready =
+      tx.keeps_rule("a bird that's away, resting or booked can't be booked", booked_when_ready)
+    proved require kept_booked_when_ready
 
     booked_for_a_release = birds.all_changes(before.birds, ((owner, _), was, now) => {
       booking = now?.booking else return true
@@ -224,6 +227,27 @@ pub State is saved_state.Stored {
     )
     proved require kept_bookings_stand
 
+    teams_fit = birds.all_changes(before.birds, ((owner, _), was, now) => {
+      booking = now?.booking else return true
+      was?.booking == booking
+        or releases.get(booking.release)?.kind != :race
+        or after.team_size(owner, booking.release) <= max_entries_per_loft
+    })
+
+    tx.guard_rule("a loft races at most 10 birds", teams_fit)
+
+    // ---- Releases and their results
+
+    flown_once = releases.all_changes(before.releases, (_, was, now) => {
+      was?.outcome is none or (now is none and was?.kind == :training(tx.user_id))
+    })
+
+    tracks_stay = tracks.all_changes(before.tracks, ((release, _), was, now) => {
+      was is none or (now is none and not releases.has(release))
+    })
+
+    tx.guard_rule("a result never changes", flown_once and tracks_stay)
+
     releases_stand = releases.all_changes(before.releases, (_, was, now) => match (was, now) {
       (some(earlier), some(later)) =>
         later.kind == earlier.kind and later.site == earlier.site and later.at == earlier.at
@@ -243,6 +267,8 @@ pub State is saved_state.Stored {
     })
 
     tx.guard_rule("a release isn't flown early, and leaves no bird booked for it", flown_in_full)
+
+    // ---- Plans
 
     only_own_plans = plans.all_changes(before.plans, ((owner, _), _, _) => owner == tx.user_id)
     kept_only_own_plans = tx.keeps_rule("a member can change only their own plans", only_own_plans)
@@ -269,6 +295,23 @@ pub State is saved_state.Stored {
 
     tx.guard_rule("a member who has had 100 plans in 24 hours adds none", plans_are_rationed)
 
+    // ---- The order of time
+
+    plans_in_order = plans.all_changes(before.plans, (_, _, now) => {
+      plan = now else return true
+      plan.done is none
+        or (before.releases.all_by(it => it.due).before(plan.at).limit(1).count() == 0
+          and plans.all_by(it => it.due).before(plan.turn()).limit(1).count() == 0)
+    })
+
+    flights_in_order = releases.all_changes(before.releases, (_, _, now) => {
+      release = now else return true
+      release.outcome is none
+        or plans.all_by(it => it.due).through(release.at).limit(1).count() == 0
+    })
+
+    tx.guard_rule("plans and flights go in order of time", plans_in_order and flights_in_order)
+
     // A new bird is in no plan, and a member who has left has no loft.
     waits_for_plans = birds.all_changes(before.birds, ((owner, _), was, _) => {
       owner != tx.user_id
@@ -290,29 +333,7 @@ pub State is saved_state.Stored {
 
     tx.guard_rule("a bird that a plan has released isn't withdrawn", released_birds_fly)
 
-    plans_in_order = plans.all_changes(before.plans, (_, _, now) => {
-      plan = now else return true
-      plan.done is none
-        or (before.releases.all_by(it => it.due).before(plan.at).limit(1).count() == 0
-          and plans.all_by(it => it.due).before(plan.turn()).limit(1).count() == 0)
-    })
-
-    flights_in_order = releases.all_changes(before.releases, (_, _, now) => {
-      release = now else return true
-      release.outcome is none
-        or plans.all_by(it => it.due).through(release.at).limit(1).count() == 0
-    })
-
-    tx.guard_rule("plans and flights go in order of time", plans_in_order and flights_in_order)
-
-    teams_fit = birds.all_changes(before.birds, ((owner, _), was, now) => {
-      booking = now?.booking else return true
-      was?.booking == booking
-        or releases.get(booking.release)?.kind != :race
-        or after.team_size(owner, booking.release) <= max_entries_per_loft
-    })
-
-    tx.guard_rule("a loft races at most 10 birds", teams_fit)
+    // ---- What a flight and a plan save
 
     // These are only proved, as testing the first would read every track of a race again.
     if not tx.skips_proof {
