@@ -4,57 +4,30 @@
 // entered for a race in the far future, where they're still a secret.
 import exec
 import json { Json }
-import settings
 import tasks
 import web
-import server/members
 import server/rules
 import server/saved_state
 import server/saved_state_disk
-import server/store
 import /src/bird { Bird, Booking }
 import /src/breed { Build, Temper }
 import /src/calendar { Fixture }
 import /src/geography { Point }
-import /src/loft { Loft, Name }
+import /src/loft { Loft }
 import /src/release { Entry, Flight, Outcome, Release }
-import /src/state { BirdIndexes, LoftIndexes, ReleaseIndexes, max_lofts }
+import /src/state { max_lofts }
 import /src/wind { Wind }
+import ./backdated { add_member, database, longest_name }
+import ./built_server
 
 const team_size = 10
 
-data Joined is Json { token: Text }
 data Line is Json { bird_id: Text, place: Int? }
 data Race is Json { stage: Text, birds: List<Line> }
 data Row is Json { races: Int }
 data League is Json { standings: List<Row> }
 data Fix is Json { east: Int }
 data Track is Json { fixes: List<Fix> }
-
-// The server's tables without its rules, which would refuse entries that are dated in the past.
-type Backdated {
-  lofts: store.Table<Text, Loft, store.InMemory, LoftIndexes> = store.Table(),
-  birds: store.Table<(Text, Text), Bird, store.InMemory, BirdIndexes> = store.Table(),
-  releases: store.Table<Text, Release, store.OnDisk, ReleaseIndexes> = store.Table(),
-}
-
-Backdated is store.Tables
-
-Backdated is saved_state.Stored {
-  keeps_members = true
-  fn rules(_before: Backdated, _after: Backdated, edit _tx: saved_state.Tx) {}
-}
-
-const database = saved_state.Database<Backdated>.new()
-
-fn longest_name(start: Str) -> Name { Name.of(start.pad_end(40, 'x')) else panic("it fits") }
-
-// Returns the new member's id.
-fn save_member(name: Str) -> Text {
-  database.change(rules.no_caller(), (_, tx) => {
-    members.add_account(edit tx, name, members.no_password(), database).id
-  })
-}
 
 fn save_entries(owners: [Text], race: Fixture) {
   for i, owner in owners {
@@ -118,24 +91,21 @@ fn main() {
   melun = calendar.fixtures_of(2023)[3]
   to_come = calendar.fixtures_of(3000)
   with saved_state.Store = saved_state_disk.open_in(database, "data") {
-    owners = List.filled_by(max_lofts, i => save_member("member{i}"))
+    owners = List.filled_by(max_lofts, i => {
+      database.change(rules.no_caller(), (_, tx) => add_member(edit tx, "member{i}"))
+    })
+
     save_entries(owners, melun)
     save_entries(owners, to_come[0])
     for race in calendar.fixtures_of(2022) { save_results(race) }
     database.close()
   }
 
-  program = settings.program("PROGRAM") else panic("PROGRAM isn't set")
-  options = exec.Start { output: :pipe, error: :inherit, overrides: exec.any_environment() }
-  :started(server) = exec.start(program, options) else panic("the server didn't start")
-  if Exec.stream(server, :output)?.next() is none { panic("the server didn't start") }
+  server = built_server.start()
 
   // Signing up is a change, so it may wait while the race is flown.
-  url = settings.url("URL") else panic("URL isn't set")
   began = Clock.monotonic()
-  var api = web.Client { site: web.site(url) }
-  token = api.post_json<Joined>("/join", `{"name":"ann","password":"a long password"}`).token
-  api.auth = web.bearer_from_secret(copy token, url)
+  api = built_server.join()
   while api.get_json<Race>("/races/{melun.id()}").stage != "finished" {
     if Clock.monotonic() - began > 60s { panic("the race wasn't flown") }
     _ = tasks.sleep(100ms)

@@ -4,52 +4,30 @@
 // the plans that she may.
 import exec
 import json { Json }
-import settings
 import tasks
 import web
-import server/members
 import server/rules
 import server/saved_state
 import server/saved_state_disk
-import server/store
 import /src/bird { Bird }
 import /src/breed { Build, Temper }
 import /src/calendar { Fixture }
 import /src/geography { Point }
-import /src/loft { Loft, Name }
+import /src/loft { Loft }
 import /src/plan { Pick, Plan }
-import /src/state {
-  BirdIndexes, LoftIndexes, PlanIndexes, max_birds_per_loft, max_lofts, max_upcoming_plans,
-}
+import /src/state { max_birds_per_loft, max_lofts, max_upcoming_plans }
+import ./backdated { add_member, database, longest_name }
+import ./built_server
 
-data Joined is Json { token: Text }
 data Made is Json { id: Text }
 data Race is Json { stage: Text, birds: List<json.Tree> }
 data Planned { outlook: Text }
 data Listed { birds: List<Planned> }
 data Plans is Json { plans: List<Listed> }
 
-// The server's tables without its rules, which would refuse plans that are dated in the past.
-type Backdated {
-  lofts: store.Table<Text, Loft, store.InMemory, LoftIndexes> = store.Table(),
-  birds: store.Table<(Text, Text), Bird, store.InMemory, BirdIndexes> = store.Table(),
-  plans: store.Table<(Text, Text), Plan, store.OnDisk, PlanIndexes> = store.Table(),
-}
-
-Backdated is store.Tables
-
-Backdated is saved_state.Stored {
-  keeps_members = true
-  fn rules(_before: Backdated, _after: Backdated, edit _tx: saved_state.Tx) {}
-}
-
-const database = saved_state.Database<Backdated>.new()
-
-fn longest_name(start: Str) -> Name { Name.of(start.pad_end(40, 'x')) else panic("it fits") }
-
 fn save_plans(i: Int, race: Fixture) {
   database.change(rules.no_caller(), (state, tx) => {
-    owner = members.add_account(edit tx, "member{i}", members.no_password(), database).id
+    owner = add_member(edit tx, "member{i}")
     position = Point { east: i % 15 * 2_000 - 14_000, north: i / 15 * 1_000 - 9_000 }
     state.lofts.put(owner, Loft { name: longest_name("Loft {i}"), position })
     var birds = List<Pick>()
@@ -100,16 +78,9 @@ fn main() {
     database.close()
   }
 
-  program = settings.program("PROGRAM") else panic("PROGRAM isn't set")
-  options = exec.Start { output: :pipe, error: :inherit, overrides: exec.any_environment() }
-  :started(server) = exec.start(program, options) else panic("the server didn't start")
-  if Exec.stream(server, :output)?.next() is none { panic("the server didn't start") }
-
-  url = settings.url("URL") else panic("URL isn't set")
+  server = built_server.start()
   began = Clock.monotonic()
-  var api = web.Client { site: web.site(url) }
-  token = api.post_json<Joined>("/join", `{"name":"ann","password":"a long password"}`).token
-  api.auth = web.bearer_from_secret(copy token, url)
+  api = built_server.join()
   make_plans(api)
 
   loop {
