@@ -16,7 +16,7 @@ pub fn write(
   waiting.write_when(
     request,
     caller,
-    (state, tx) => not waiting.has_overdue_plan(state, tx.user_id, tx.now),
+    (state, tx) => not waiting.is_held_by_plan(state, tx.user_id, tx.now),
     change,
   )
 }

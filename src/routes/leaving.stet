@@ -39,7 +39,7 @@ fn delete_account(caller: SignedIn<Text>, request: Request) -> Response {
 // A member has to stay for a plan or a race that's overdue, so that their birds fly in it. A bird
 // that a plan has released holds them too, even if the clock has been set back since.
 fn may_leave(state: State, owner: Str, now: Moment) -> Bool {
-  if waiting.has_overdue_plan(state, owner, now) { return false }
+  if waiting.is_held_by_plan(state, owner, now) { return false }
   not state.birds.all().under(owner).to_list().any((((_, id), bird)) => {
     booking = bird.booking else return false
     state.has_released(owner, id, booking)

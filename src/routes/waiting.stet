@@ -23,7 +23,7 @@ const too_early = 599
 
 // Whether the time of one of the member's plans has come, and the timetable has yet to pass it.
 // Then the plan is still to be carried out, or its birds to be flown.
-pub fn has_overdue_plan(state: State, owner: Str, now: Moment) -> Bool {
+pub fn is_held_by_plan(state: State, owner: Str, now: Moment) -> Bool {
   own = state.plans.all_by(it => it.time).under(owner).through((owner, now))
   latest = own.reversed().limit(1).values().pop() else return false
   not timetable.has_passed(state, latest.at)
